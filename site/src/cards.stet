@@ -1,0 +1,48 @@
+// The 36 cards: each of the twelve pitches, in each of three octaves.
+
+// A place on the dial, counted clockwise from C at the top.
+pub type Pitch = Int where 0 <= it < 12
+
+pub table Register | octave: Int {
+  low              | 0
+  middle           | 1
+  high             | 2
+}
+
+pub data Card { pitch: Pitch, register: Register }
+
+pub const shortest_ring = 2
+pub const longest_ring = 7
+
+const pitch_names: List<Text> = ["C", "C♯", "D", "E♭", "E", "F", "F♯", "G", "A♭", "A", "B♭", "B"]
+
+pub fn pitch_name(pitch: Pitch) -> Str { pitch_names[pitch] }
+
+// The pitch that's this many places clockwise round the dial.
+pub fn step_from(pitch: Pitch, steps: Size) -> Pitch { (pitch + steps) % 12 }
+
+// How many semitones the card is above the lowest one.
+pub fn Card.height(self) -> Int { @register.octave * 12 + @pitch }
+
+// The number that's printed on the card. It drops by one with each half octave.
+pub fn Card.turns(self) -> Int {
+  claim shortest_ring <= result <= longest_ring
+
+  longest_ring - @height() / 6
+}
+
+pub proof fn lower_notes_ring_at_least_as_long(lower: Card, higher: Card) {
+  claim if lower.height() <= higher.height() { lower.turns() >= higher.turns() }
+  claim if lower.register.octave < higher.register.octave { lower.turns() > higher.turns() }
+}
+
+pub fn Card.name(self) -> Text { "{@register.name} {pitch_name(@pitch)}" }
+
+pub fn full_deck() -> List<Card> {
+  var cards = List<Card>()
+  for register in Register.all {
+    for pitch in 0..12 { cards.push(Card { pitch, register }) }
+  }
+
+  cards
+}
