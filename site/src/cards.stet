@@ -39,10 +39,7 @@ pub proof fn lower_notes_ring_at_least_as_long(lower: Card, higher: Card) {
 pub fn Card.name(self) -> Text { "{@register.name} {pitch_name(@pitch)}" }
 
 pub fn full_deck() -> List<Card> {
-  var cards = List<Card>()
-  for register in Register.all {
-    for pitch in 0..12 { cards.push(Card { pitch, register }) }
-  }
+  claim result.size == 36 and every card: Card { result.count(it => it == card) == 1 }
 
-  cards
+  List.filled_by(36, height => Card { pitch: height % 12, register: Register.all[height / 12] })
 }
