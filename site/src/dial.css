@@ -1,0 +1,43 @@
+.dial { display: block; width: 100%; border-radius: 50%; box-shadow: 0 24px 70px #000a; user-select: none }
+text { text-anchor: middle; dominant-baseline: central }
+.track { fill: none; stroke: #bfeee61c; stroke-width: 1.5 }
+
+.ripples circle { fill: none; stroke: var(--seat); opacity: 0 }
+.ripples .plunge { stroke-width: 5; animation: spread 2.2s ease-out }
+.ripples .ripple { stroke-width: 1.5; animation: spread 1s ease-out infinite; animation-duration: inherit }
+
+.chord {
+  fill: color-mix(in srgb, var(--seat) 11%, transparent);
+  stroke: var(--seat);
+  stroke-width: 4;
+  stroke-linejoin: round;
+  filter: drop-shadow(0 0 5px var(--seat));
+  animation: surface 0.6s ease-out;
+}
+.preview .chord { stroke-width: 3; stroke-dasharray: 9 8; filter: none; animation: none }
+.crack { fill: none; stroke: var(--clash); stroke-width: 3.5; stroke-linejoin: round }
+.cost { fill: var(--clash); font-size: 21px; font-weight: 700 }
+
+.place circle { fill: #082028; stroke: #bfeee630; stroke-width: 1.5; transition: fill 0.5s, filter 0.5s }
+.place text { fill: #86a5aa; font: 22px var(--font-heading); transition: fill 0.5s }
+.place.lit circle { fill: var(--glow); filter: drop-shadow(0 0 12px #9cf0e4) }
+.place.lit text { fill: #06222a; font-weight: 700 }
+.place.newest circle { stroke: var(--seat); stroke-width: 5 }
+.place.newest:not(.lit) circle { stroke-width: 3; stroke-dasharray: 6 5 }
+.place.newest:not(.lit) text { fill: var(--seat) }
+
+.counter circle { fill: var(--seat); stroke: #04121a; stroke-width: 2 }
+.counter text { fill: #0a1216; font-size: 19px; font-weight: 700 }
+.counter.last circle { fill: #04121a; stroke: var(--seat) }
+.counter.last text { fill: var(--seat) }
+
+.caption text { stroke: #0b2c36b0; stroke-width: 6; stroke-linejoin: round; paint-order: stroke; font-family: var(--font-heading) }
+.name { fill: var(--ink); font-size: 40px }
+.name.clash { fill: var(--clash) }
+.theory { fill: #bcd4d6; font-size: 21px; font-style: italic }
+
+@keyframes spread {
+  from { transform: scale(0.08); opacity: 0.75 }
+  to { transform: scale(1); opacity: 0 }
+}
+@keyframes surface { from { opacity: 0 } }

@@ -1,0 +1,28 @@
+import test_tabs { css, open_tab, wait }
+
+with test_tabs
+
+// The first screen's phrase is low C, low G, high E, middle A, middle D, high F and middle B flat.
+test "the dial draws a chord through its notes, and counts each note down" {
+  tab = open_tab("/")
+  expect tab.texts(css(".place.lit")) == ["C", "E", "G"]
+  expect tab.texts(css(".counter")) == ["5", "3", "5"]
+  expect tab.texts(css(".caption text")) == ["Bright +4", "C major"]
+  expect tab.attribute(css(".chord"), "points") == "0,-178 154,89 -89,154"
+  expect tab.count(css(".crack")) == 0
+}
+
+test "a note leaves the dial after its last turn, and a clash is marked" {
+  tab = open_tab("/")
+  wait(2 * 2600ms + 100ms)
+  expect tab.texts(css(".place.lit")) == ["C", "D", "E", "G", "A"]
+  expect tab.texts(css(".counter")) == ["3", "5", "1", "3", "3"]
+
+  // The E has just stopped counting, so the F doesn't clash with it.
+  wait(2600ms)
+  expect tab.texts(css(".place.lit")) == ["C", "D", "F", "G", "A"]
+  expect tab.count(css(".crack")) == 0
+
+  wait(2600ms)
+  expect tab.texts(css(".cost")) == ["−2"] and tab.count(css(".crack")) == 1
+}
