@@ -13,6 +13,16 @@ pub type Contest {
 
 pub fn Contest.new(setup: Setup) -> Contest { Contest { setup, game: Game.deal(setup.seed) } }
 
+// Replays a match from its deal. This is none if the rules refuse any of the moves.
+pub fn Contest.replay(setup: Setup, moves: [Move]) -> Contest? {
+  var contest = Contest(setup)
+  for move in moves {
+    if not contest.make(move) { return none }
+  }
+
+  contest
+}
+
 pub fn Setup.is_person(self, seat: Seat) -> Bool { seat == @host or @opponent is none }
 
 pub fn Setup.name(self, seat: Seat) -> Str {
