@@ -1,7 +1,9 @@
 // The first screen, where the dial plays a silent phrase by itself.
 import ./cards { Card }
 import ./dial { Dial }
+import ./opponent { Opponent }
 import ./scene { scene_on }
+import ./session
 
 const phrase = [
   Card { pitch: 0, register: :low },
@@ -33,6 +35,53 @@ pub view Welcome() {
         "Every card is a note, and the stone keeps it ringing. Finish a shape on the dial with "
         "whatever still echoes, and you score a chord. No music theory needed."
       </p>
+      <Choices/>
     </section>
   </div>
+}
+
+view Choices() {
+  var chosen: Opponent? = session.contest.map(contest => contest.setup.opponent) else Opponent.drip
+  live is_unfinished = session.contest is some(contest) and contest.game.phase() != :over
+
+  <form on.submit={session.start(@chosen)}>
+    <fieldset>
+      <legend>"Play against"</legend>
+      for opponent in Opponent.all {
+        <Choice
+          title={opponent.title}
+          detail={opponent.manner}
+          is_chosen={@chosen == opponent}
+          on.choose={@chosen = opponent}
+        />
+      }
+      <Choice
+        title="A friend"
+        detail="Take turns on this screen."
+        is_chosen={@chosen is none}
+        on.choose={@chosen = none}
+      />
+    </fieldset>
+    <div class="row">
+      <button class="primary">
+        if @is_unfinished { "Begin a new match" } else { "Begin" }
+      </button>
+      if session.contest is not none {
+        <button type="button" on.click={session.return_to_table()}>"Back to my match"</button>
+      }
+    </div>
+  </form>
+}
+
+view Choice(title: Str, detail: Str, is_chosen: Bool, on.choose) {
+  <label>
+    <input
+      type="radio"
+      name="opponent"
+      aria-label={title}
+      checked={is_chosen}
+      on.change={on.choose()}
+    />
+    <span><b>{title}</b><small>{detail}</small></span>
+  </label>
 }

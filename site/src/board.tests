@@ -1,0 +1,81 @@
+import test_tabs { css, open_tab, wait }
+
+import ./page_helpers { between_friends, face, open_match, play, scores, take_turn }
+
+with test_tabs
+
+test "each card shows its pitch, its octave and its number of turns" {
+  tab = open_match(between_friends)
+  expect tab.texts(css("#hand-first .face svg")) == ["F", "C", "B", "A♭"]
+  expect tab.texts(css("#hand-first .turns")) == ["7 turns", "7 turns", "6 turns", "4 turns"]
+  expect tab.texts(css("#market .register")) == ["high", "low", "high"]
+}
+
+test "two friends score a chord, and then a chord with a clash" {
+  tab = open_match(between_friends)
+  take_turn(tab, "low F", "high G")
+  take_turn(tab, "middle A", "low A")
+  take_turn(tab, "low C", "high A♭")
+  expect scores(tab) == ["4", "0"] and tab.is_visible("Turn 4 of 24")
+  play(tab, "middle E")
+  expect tab.texts(css(".caption text")) == ["Tender +4", "A minor"]
+  expect tab.texts(css(".cost")) == ["−2"] and scores(tab) == ["4", "2"]
+}
+
+test "lifting a card outlines its chord, but doesn't put it on the dial or score it" {
+  tab = open_match(between_friends + "0c3b")
+  tab.click(css(face("low C")))
+  expect tab.count(css(".preview .chord")) == 1 and scores(tab) == ["0", "0"]
+  expect tab.texts(css(".place.lit")) == ["F", "A"]
+  tab.click(css(face("low B")))
+  expect tab.count(css(".chord")) == 0 and tab.count(css("[aria-pressed=true]")) == 1
+}
+
+test "pointing at a card previews it until the pointer leaves" {
+  tab = open_match(between_friends + "0c3b")
+  tab.hover(css(face("low C")))
+  expect tab.texts(css(".caption .name")) == ["Bright +4"]
+  tab.hover(css(".dial"))
+  expect tab.count(css(".caption")) == 0
+}
+
+test "only the cards that may be picked now can be pressed" {
+  tab = open_match(between_friends)
+  expect tab.count(css("#hand-first .face:enabled")) == 4 and tab.count(css(".face:enabled")) == 4
+  play(tab, "low F")
+  expect tab.count(css("#market .face:enabled")) == 3 and tab.count(css(".face:enabled")) == 3
+}
+
+test "the computer leads the first match, and then waits" {
+  tab = open_tab("/")
+  tab.click("Echo")
+  tab.click("Begin")
+  expect tab.count(css(".face:enabled")) == 0
+  wait(1m)
+  expect tab.is_visible("Turn 2 of 24") and tab.count(css("#hand-second .face:enabled")) == 4
+  expect tab.texts(css("#hand-first h2")) == ["Echo"]
+}
+
+test "a reload in the middle of a turn loses nothing" {
+  tab = open_match(between_friends + "0c3b")
+  play(tab, "low C")
+  tab.reload()
+  expect scores(tab) == ["4", "0"] and tab.count(css("#market .face:enabled")) == 3
+}
+
+test "the computer waits while the first screen is open, and a new match swaps the lead" {
+  tab = open_match("echo-second-10-")
+  tab.click("New match")
+  wait(1m)
+  tab.click("Back to my match")
+  expect tab.is_visible("Turn 1 of 24") and tab.count(css(".counter")) == 0
+  tab.click("New match")
+  tab.click("Begin a new match")
+  wait(1m)
+  expect tab.is_visible("Turn 1 of 24") and tab.count(css("#hand-first .face:enabled")) == 4
+}
+
+test "a damaged save opens the first screen" {
+  tab = open_match("echo-second-10-00")
+  expect tab.is_visible("Begin")
+}

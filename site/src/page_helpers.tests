@@ -1,0 +1,31 @@
+import json
+import test_tabs { BrowserTab, css, open_tab }
+
+// In this deal, the first hand is low F, low C, low B and middle A flat. The second is high C,
+// middle E, low C sharp and middle A. High A flat, low A and high G are face up.
+pub const between_friends = "friend-first-10-"
+
+// Opens the page on a match that was saved in this notation.
+pub fn open_match(notation: Str) -> BrowserTab {
+  tab = open_tab("/")
+  tab.store(:local, "match", json.quote(notation))
+  tab.reload()
+  tab
+}
+
+// The selector of the card with this name, wherever it is.
+pub fn face(name: Str) -> Text { ".face[aria-label^='{name},']" }
+
+pub fn play(tab: BrowserTab, name: Str) {
+  tab.click(css(face(name)))
+  tab.click(css(face(name)))
+}
+
+pub fn take_turn(tab: BrowserTab, played: Str, drafted: Str) {
+  play(tab, played)
+  tab.click(css(face(drafted)))
+}
+
+pub fn scores(tab: BrowserTab) -> List<Text> {
+  tab.texts(css("#hand-first .score")) + tab.texts(css("#hand-second .score"))
+}
