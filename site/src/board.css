@@ -1,14 +1,27 @@
 .board {
   --card-height: clamp(5.2rem, 14dvh, 7.6rem);
   display: grid;
-  grid-template: "tank rival" "tank market" "tank own" "tank prompt" 1fr / minmax(0, 1fr) minmax(22rem, 28rem);
-  gap: 0.2rem 2rem;
+  grid-template:
+    "key tank ." 1fr
+    "key tank rival"
+    "key tank market"
+    "key tank own"
+    "key tank prompt"
+    "key tank ." 1fr
+    / 12rem minmax(0, 1fr) minmax(22rem, 28rem);
+  gap: 0.2rem 1.5rem;
 }
+.key { grid-area: key; align-self: center }
 .tank { grid-area: tank; place-self: center; width: min(100%, var(--tank-size)) }
 .rival { grid-area: rival }
 .market { grid-area: market }
 .own { grid-area: own }
+.prompt { grid-area: prompt }
+
+@media (max-width: 1150px) {
+  .board { grid-template: "tank rival" "tank market" "tank own" "tank prompt" "key key" / minmax(0, 1fr) minmax(22rem, 44%) }
+}
 
 @media (max-width: 760px) {
-  .board { --card-height: 4.4rem; grid-template: "rival" "tank" "market" "own" "prompt" / minmax(0, 1fr) }
+  .board { --card-height: 4.4rem; grid-template: "rival" "tank" "market" "own" "prompt" "key" / minmax(0, 1fr) }
 }

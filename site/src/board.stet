@@ -1,14 +1,23 @@
 // The table in the middle of a match.
 import ./contest { Contest }
 import ./dial { Dial }
+import ./game { seat_on }
+import ./prompt { Prompt }
 import ./rows { Hand, Market }
 import ./session
+import ./shapes { Shapes }
 
 pub view Board(contest: Contest) {
+  live scene = session.current_scene(contest)
+
   <div class="board">
     <div class="rival"><Hand contest={contest} seat={contest.setup.host.other()}/></div>
-    <div class="tank"><Dial scene={session.current_scene(contest)}/></div>
+    <div class="tank"><Dial scene={@scene}/></div>
     <div class="market"><Market contest={contest}/></div>
     <div class="own"><Hand contest={contest} seat={contest.setup.host}/></div>
+    <div class="prompt"><Prompt contest={contest}/></div>
+    <aside class="key seat-{seat_on(@scene.turn).name}">
+      <Shapes current={@scene.splash?.outcome.chord?.shape}/>
+    </aside>
   </div>
 }

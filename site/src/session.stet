@@ -63,6 +63,12 @@ pub fn press_in_hand(slot: Int) {
   @pointed = none
 }
 
+pub fn play_lifted() {
+  game = @contest?.game else return
+  card = @lifted else return
+  if game.hand(game.mover()).find(card) is some(slot) { choose(:play(slot)) }
+}
+
 pub fn choose(move: Move) {
   if edit @contest is some(contest) and contest.choose(move) { after_move() }
 }

@@ -1,0 +1,13 @@
+.shapes { display: grid; grid-template-columns: repeat(auto-fill, minmax(10rem, 1fr)); gap: 0 0.5rem; margin: 0; padding: 0; list-style: none }
+li { --tone: var(--glow); display: flex; align-items: center; gap: 0.6rem; margin: 0; padding: 0.3rem 0.5rem; border-radius: var(--radius); transition: background-color 0.3s }
+li.current { --tone: var(--seat); background-color: color-mix(in srgb, var(--seat) 14%, transparent) }
+li.clash { --tone: var(--clash) }
+
+svg { flex: none; width: 2.5rem }
+circle { fill: #ffffff50 }
+polygon, polyline { fill: none; stroke: var(--tone); stroke-width: 3.5; stroke-linejoin: round }
+polygon { fill: var(--tone); fill-opacity: 0.16 }
+
+b { display: block; font: 1rem/1.15 var(--font-heading) }
+small { display: block; color: var(--dim); font-size: 0.72rem; line-height: 1.2; white-space: nowrap }
+.worth { margin-inline-start: auto; color: var(--tone); font-size: 0.9rem; font-weight: 600 }
