@@ -15,7 +15,9 @@
 header { display: flex; align-items: center; gap: 0.25rem }
 h1 { margin: 0 1rem 0 0; font-size: 1.35rem; white-space: nowrap }
 .turn { margin: 0; color: var(--dim); white-space: nowrap }
-.end { margin-inline-start: auto }
+.tools { display: flex; gap: 0.25rem; margin-inline-start: auto }
+.tools button { background: none; color: var(--dim) }
+.tools button:hover, .tools [aria-pressed="true"] { color: var(--ink) }
 
 @media (max-width: 760px) {
   .room { --tank-size: max(15rem, 100dvh - 26rem); gap: 0.2rem; padding: 0.2rem 0.6rem 1rem }

@@ -1,6 +1,9 @@
+import icons { Icon }
+
 import ./board { Board }
 import ./contest { Contest }
 import ./game { Seat, turn_count }
+import ./preferences
 import ./session
 import ./welcome { Welcome }
 
@@ -23,6 +26,24 @@ view TopBar(contest: Contest) {
     if contest.game.phase() != :over {
       <p class="turn">"Turn {contest.game.turn + 1} of {turn_count}"</p>
     }
-    <button class="ghost end" on.click={session.leave_table()}>"New match"</button>
+    <div class="tools">
+      <Tool
+        label="Hints"
+        aria-pressed={preferences.shows_hints}
+        on.click={preferences.toggle_hints()}
+      >
+        <Icon name={if preferences.shows_hints { icons.lightbulb } else { icons.lightbulb_off }}/>
+      </Tool>
+      <Tool label="New match" on.click={session.leave_table()}>
+        <Icon name={icons.rotate_ccw}/>
+      </Tool>
+    </div>
   </header>
+}
+
+// A phone has room only for the icon.
+view Tool(label: Str, children: view(), ...button) {
+  <button class="ghost" aria-label={label} ...>
+    children()<span class="wide-only">{label}</span>
+  </button>
 }

@@ -28,7 +28,7 @@ test "lifting a card outlines its chord, but doesn't put it on the dial or score
   expect tab.count(css(".preview .chord")) == 1 and scores(tab) == ["0", "0"]
   expect tab.texts(css(".place.lit")) == ["F", "A"]
   tab.click(css(face("low B")))
-  expect tab.count(css(".chord")) == 0 and tab.count(css("[aria-pressed=true]")) == 1
+  expect tab.count(css(".chord")) == 0 and tab.count(css(".face[aria-pressed=true]")) == 1
 }
 
 test "pointing at a card previews it until the pointer leaves" {

@@ -15,6 +15,7 @@ text { text-anchor: middle; dominant-baseline: central }
   animation: surface 0.6s ease-out;
 }
 .preview .chord { stroke-width: 3; stroke-dasharray: 9 8; filter: none; animation: none }
+.in-reach { fill: #d5f4ef0a; stroke: #d5f4ef66; stroke-width: 2; stroke-dasharray: 1 7; stroke-linecap: round }
 .crack { fill: none; stroke: var(--clash); stroke-width: 3.5; stroke-linejoin: round }
 .cost { fill: var(--clash); font-size: 21px; font-weight: 700 }
 

@@ -1,6 +1,6 @@
 // The dial: twelve pitches on the water, the notes that count, and the shape that a note makes.
 import ./cards { Pitch, pitch_name }
-import ./chords { clash_cost }
+import ./chords { Chord, clash_cost }
 import ./echoes { Echo }
 import ./game { seat_on }
 import ./geometry { corners, crack, hour_between, point_at }
@@ -11,7 +11,8 @@ import ./words { chord_name, describe_dial, signed }
 const place_radius = 178.0
 const counter_radius = 222.0
 
-pub view Dial(scene: Scene) {
+// `in_reach` has chords to sketch faintly, until the scene has a chord of its own to show.
+pub view Dial(scene: Scene, in_reach: [Chord] = []) {
   <svg
     class="dial seat-{seat_on(scene.turn).name}"
     viewBox="-300 -300 600 600"
@@ -25,6 +26,10 @@ pub view Dial(scene: Scene) {
     </g>
     if scene.splash is some(splash) {
       <Figure key={"{scene.turn} {splash.pitch} {splash.is_preview}"} splash={splash}/>
+    } else {
+      for chord in in_reach key chord {
+        <polygon class="in-reach" points={corners(chord.pitches(), place_radius)}/>
+      }
     }
     for pitch in 0..12 { <Place pitch={pitch} scene={scene}/> }
     if scene.splash is some(splash) { <Caption splash={splash}/> }

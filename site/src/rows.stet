@@ -1,13 +1,23 @@
 // The rows of cards: each player's hand, and the three to draft from.
 import ./card_face { CardFace }
+import ./cards { Card }
 import ./contest { Contest }
-import ./game { Seat }
+import ./game { Seat, outcome_after }
+import ./hints
+import ./preferences
 import ./session
 import ./words { with_minus }
 
 pub view Hand(contest: Contest, seat: Seat) {
   live is_moving = contest.game.mover() == seat
   live can_play = @is_moving and contest.awaits_person() and contest.game.phase() == :playing
+
+  // While a player considers a card, the other hand shows how it could answer.
+  fn hint_for(card: Card) -> Int? {
+    if not preferences.shows_hints { return none }
+    if @can_play { return outcome_after(contest.game.played, card).points() }
+    hints.points_in_reply(contest.game.played, try session.considered, card)
+  }
 
   <section
     id="hand-{seat.name}"
@@ -22,6 +32,7 @@ pub view Hand(contest: Contest, seat: Seat) {
     for slot, card in contest.game.hand(seat) key card {
       <CardFace
         card={card}
+        hint={hint_for(card)}
         disabled={not @can_play}
         aria-pressed={session.lifted == card}
         on.click={session.press_in_hand(slot)}
@@ -43,7 +54,19 @@ pub view Market(contest: Contest) {
   >
     <header><h2>"Draft"</h2></header>
     for slot, card in contest.game.market key card {
-      <CardFace card={card} disabled={not @can_draft} on.click={session.choose(:draft(slot))}/>
+      <CardFace
+        card={card}
+        hint={
+          if @can_draft and preferences.shows_hints {
+            hints.forecast(contest.game.played, card)
+          } else {
+            none
+          }
+        }
+        is_forecast={true}
+        disabled={not @can_draft}
+        on.click={session.choose(:draft(slot))}
+      />
     }
   </section>
 }
