@@ -18,7 +18,7 @@ test "two friends score a chord, and then a chord with a clash" {
   take_turn(tab, "low C", "high A♭")
   expect scores(tab) == ["4", "0"] and tab.is_visible("Turn 4 of 24")
   play(tab, "middle E")
-  expect tab.texts(css(".caption text")) == ["Tender +4", "A minor"]
+  expect tab.texts(css(".caption text")) == ["Tender +4", "A minor", "+2 after the clash"]
   expect tab.texts(css(".cost")) == ["−2"] and scores(tab) == ["4", "2"]
 }
 

@@ -32,9 +32,10 @@ text { text-anchor: middle; dominant-baseline: central }
 .counter.last circle { fill: #04121a; stroke: var(--seat) }
 .counter.last text { fill: var(--seat) }
 
-.caption text { stroke: #0b2c36b0; stroke-width: 6; stroke-linejoin: round; paint-order: stroke; font-family: var(--font-heading) }
+.caption text { font-family: var(--font-heading) }
 .name { fill: var(--ink); font-size: 40px }
 .name.clash { fill: var(--clash) }
+.net { fill: var(--clash); font-size: 21px }
 .theory { fill: #bcd4d6; font-size: 21px; font-style: italic }
 
 @keyframes spread {

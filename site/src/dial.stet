@@ -20,6 +20,10 @@ pub view Dial(scene: Scene, in_reach: [Chord] = []) {
     aria-label={describe_dial(scene.echoes)}
   >
     <Tank/>
+    <radialGradient id="shade">
+      <stop offset="0.45" stop-color="#082630" stop-opacity="0.85"/>
+      <stop offset="1" stop-color="#082630" stop-opacity="0"/>
+    </radialGradient>
     <circle class="track" r={place_radius}/>
     <g clip-path="url(#surface)">
       for echo in scene.echoes { <Ripples echo={echo}/> }
@@ -92,9 +96,13 @@ view Place(pitch: Pitch, scene: Scene) {
 
 view Caption(splash: Splash) {
   <g class="caption">
+    <ellipse rx="150" ry="72" fill="url(#shade)"/>
     if splash.outcome.chord is some(chord) {
       <text class="name" y="-14">"{chord.shape.title} {signed(chord.shape.points)}"</text>
       <text class="theory" y="22">{chord_name(chord)}</text>
+      if not splash.outcome.clashes.is_empty() {
+        <text class="net" y="50">"{signed(splash.outcome.points())} after the clash"</text>
+      }
     } else if splash.outcome.clashes.is_empty() {
       <text class="theory">"no chord"</text>
     } else {

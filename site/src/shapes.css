@@ -6,6 +6,7 @@ li.clash { --tone: var(--clash) }
 svg { flex: none; width: 2.5rem }
 circle { fill: #ffffff50 }
 polygon, polyline { fill: none; stroke: var(--tone); stroke-width: 3.5; stroke-linejoin: round }
+.pair { stroke-width: 12; stroke-linecap: round }
 polygon { fill: var(--tone); fill-opacity: 0.16 }
 
 b { display: block; font: 1rem/1.15 var(--font-heading) }

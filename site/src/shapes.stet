@@ -1,6 +1,6 @@
 // The key to the chord shapes.
 import ./chords { Chord, Shape, clash_cost }
-import ./geometry { corners, crack, point_at }
+import ./geometry { corners, point_at }
 import ./words { signed }
 
 const radius = 40.0
@@ -16,7 +16,7 @@ pub view Shapes(current: Shape? = none) {
       </li>
     }
     <li class="clash">
-      <Glyph><polyline points={crack(0.5, radius)}/></Glyph>
+      <Glyph><polyline class="pair" points={corners([0, 1], radius)}/></Glyph>
       <span><b>"Clash"</b><small>"each neighbor"</small></span>
       <span class="worth">{signed(-clash_cost)}</span>
     </li>
