@@ -1,0 +1,109 @@
+// Turns a match into music. Each turn is one slow bar: the new note is struck, its chord glints
+// above it, and the older notes that still count answer from the lowest up. A bar sounds the same
+// during the match as it does in the playback.
+import ./cards { Card }
+import ./chords { Chord }
+import ./echoes { Echo }
+import ./scene { scene_on }
+
+pub const bar_ms = 2400
+const beat_ms = bar_ms / 8
+
+pub type Voice = strike | answer | hum | glint
+
+// `height` is in semitones above the lowest card, and `loudness` is a percentage.
+pub data Tone { voice: Voice, height: Int, start_ms: Int, length_ms: Int, loudness: Int }
+
+// The lowest card is the C below middle C, which is 21 semitones under the A at 440 Hz.
+pub fn Tone.hertz(self) -> F64 { 440.0 * 2.0.pow(F64(@height - 21) / 12.0) }
+
+// The piece goes on after the last card, until every note has had all of its turns.
+pub fn bar_count(played: [Card]) -> Size {
+  claim every turn in 0..played.size { turn + played[turn].turns() <= result }
+
+  var count: Size = 0
+  for turn, card in played { count = max(count, turn + card.turns()) }
+
+  count
+}
+
+pub fn bar(played: [Card], turn: Size) -> List<Tone> {
+  scene = scene_on(played, turn)
+  var tones = scene.echoes.map(echo => hum(echo))
+  if played.get(turn) is some(card) { tones.push(strike(card)) }
+  if scene.splash?.outcome.chord is some(chord) { tones.append(glints(chord)) }
+
+  older = scene.echoes.filter(echo => echo.played_on < turn).sorted_by(echo => echo.card.height())
+  for i, echo in older { tones.push(answer(echo, beat: 2 + i)) }
+
+  tones
+}
+
+pub fn whole_piece(played: [Card]) -> List<Tone> {
+  var tones = List<Tone>()
+  for turn in 0..bar_count(played) {
+    for tone in bar(played, turn) {
+      tones.push(Tone { ..tone, start_ms: tone.start_ms + turn * bar_ms })
+    }
+  }
+
+  tones
+}
+
+// A card that's only being tried is heard softly, over the notes that it would join.
+pub fn audition(played: [Card], card: Card) -> List<Tone> {
+  tried = Tone {
+    voice: :answer,
+    height: card.height(),
+    start_ms: 0,
+    length_ms: 1500,
+    loudness: 100,
+  }
+
+  scene_on(played, played.size).echoes.map(echo => Tone { ..hum(echo), length_ms: 1500 }) + [tried]
+}
+
+fn strike(card: Card) -> Tone {
+  Tone {
+    voice: :strike,
+    height: card.height(),
+    start_ms: 0,
+    length_ms: 1000 * card.turns() + 1000,
+    loudness: 100,
+  }
+}
+
+// A hum runs a little into the next bar, so that a long note has no gaps.
+fn hum(echo: Echo) -> Tone {
+  Tone {
+    voice: :hum,
+    height: echo.card.height(),
+    start_ms: 0,
+    length_ms: bar_ms + 2 * beat_ms,
+    loudness: strength(echo),
+  }
+}
+
+fn answer(echo: Echo, beat: Int = 0) -> Tone {
+  Tone {
+    voice: :answer,
+    height: echo.card.height(),
+    start_ms: beat * beat_ms,
+    length_ms: 1800,
+    loudness: strength(echo),
+  }
+}
+
+fn glints(chord: Chord) -> List<Tone> {
+  steps = chord.shape.steps
+  List.filled_by(steps.size, i => Tone {
+    voice: :glint,
+    height: 24 + chord.root + steps[i],
+    start_ms: 90 * (i + 1),
+    length_ms: 1600,
+    loudness: 100,
+  })
+}
+
+// A note gets quieter as its turns run out.
+fn strength(echo: Echo) -> Int { 30 + 70 * echo.turns_left / echo.card.turns() }

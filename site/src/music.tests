@@ -1,0 +1,40 @@
+import ./helpers { card, cards_named }
+
+fn heights(tones: [Tone], voice: Voice) -> List<Int> {
+  tones.filter(tone => tone.voice == voice).map(tone => tone.height)
+}
+
+test "cards are in tune, from the C below middle C" {
+  notes = cards_named("low C, middle C, middle A, high B")
+  expect notes.map(it => strike(it).hertz().to_fixed(1)) == ["130.8", "261.6", "440.0", "987.8"]
+}
+
+test "a bar strikes the new note, rolls its chord, and answers from the lowest note up" {
+  tones = bar(cards_named("middle G, low C, high E"), 2)
+  expect heights(tones, :strike) == [28]
+  expect heights(tones, :glint) == [24, 28, 31]
+  expect heights(tones, :answer) == [0, 19]
+  expect tones.filter(tone => tone.voice == :answer).map(tone => tone.start_ms) == [600, 900]
+}
+
+test "a note hums in one bar for each of its turns, more softly each time" {
+  hums = whole_piece([card("high C")]).filter(tone => tone.voice == :hum)
+  expect hums.map(tone => (tone.start_ms, tone.loudness)) == [(0, 100), (2400, 76), (4800, 53)]
+}
+
+test "the piece lasts until the longest note has faded" {
+  expect bar_count(cards_named("low C, high B")) == 7 and bar_count([]) == 0
+}
+
+test "a bar has just the pitches that count on its turn" (played: List<Card>) {
+  for turn in 0..played.size + 8 {
+    var counting = Set<Int>()
+    for start, it in played {
+      if start <= turn < start + it.turns() { counting.add(it.pitch) }
+    }
+
+    tones = bar(played, turn)
+    expect Set.of(tones.map(tone => tone.height % 12)) == counting
+    expect tones.all(tone => tone.start_ms < bar_ms)
+  }
+}
