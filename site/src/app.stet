@@ -5,10 +5,18 @@ import ./contest { Contest }
 import ./game { Seat, turn_count }
 import ./preferences
 import ./session
+import ./speaker { Speaker, WebAudio }
 import ./welcome { Welcome }
 
+with Speaker = WebAudio {}
+
 view Page() {
-  <main class.host-second={session.is_at_table and session.contest?.setup.host == Seat.second}>
+  <main
+    class.host-second={session.is_at_table and session.contest?.setup.host == Seat.second}
+    on.pointerdown={Speaker.wake()}
+    on.click={Speaker.wake()}
+    on.keydown={Speaker.wake()}
+  >
     if session.is_at_table and session.contest is some(contest) {
       <div class="room">
         <TopBar contest={contest}/>
@@ -20,6 +28,11 @@ view Page() {
   </main>
 }
 
+fn toggle_sound() {
+  preferences.toggle_mute()
+  Speaker.hush()
+}
+
 view TopBar(contest: Contest) {
   <header>
     <h1>"Cards in the Cistern"</h1>
@@ -27,6 +40,9 @@ view TopBar(contest: Contest) {
       <p class="turn">"Turn {contest.game.turn + 1} of {turn_count}"</p>
     }
     <div class="tools">
+      <Tool label="Sound" aria-pressed={not preferences.is_muted} on.click={toggle_sound()}>
+        <Icon name={if preferences.is_muted { icons.volume_x } else { icons.volume_2 }}/>
+      </Tool>
       <Tool
         label="Hints"
         aria-pressed={preferences.shows_hints}

@@ -1,8 +1,9 @@
 import test_tabs { css, open_tab, wait }
 
-import ./page_helpers { between_friends, face, open_match, play, scores, take_turn }
+import ./page_helpers { Listener, between_friends, face, open_match, play, scores, take_turn }
+import ./speaker { Speaker }
 
-with test_tabs
+with test_tabs, Speaker = Listener {}
 
 test "each card shows its pitch, its octave and its number of turns" {
   tab = open_match(between_friends)

@@ -1,6 +1,9 @@
 import json
 import test_tabs { BrowserTab, css, open_tab }
 
+import ./music { Tone, Voice }
+import ./speaker { Speaker }
+
 // In this deal, the first hand is low F, low C, low B and middle A flat. The second is high C,
 // middle E, low C sharp and middle A. High A flat, low A and high G are face up.
 pub const between_friends = "friend-first-10-"
@@ -28,4 +31,24 @@ pub fn take_turn(tab: BrowserTab, played: Str, drafted: Str) {
 
 pub fn scores(tab: BrowserTab) -> List<Text> {
   tab.texts(css("#hand-first .score")) + tab.texts(css("#hand-second .score"))
+}
+
+pub data Listener {}
+
+pub Listener is Speaker {
+  fn wake(self) {}
+  fn play(self, _tones: [Tone]) {}
+  fn hush(self) {}
+}
+
+// The heights of all the tones that have been played in this voice.
+pub fn heard(voice: Voice) -> List<Int> {
+  var heights = List<Int>()
+  for call in Speaker.play.calls {
+    for tone in call.args.tones {
+      if tone.voice == voice { heights.push(tone.height) }
+    }
+  }
+
+  heights
 }

@@ -1,11 +1,13 @@
 import json { Json }
 import storage
 
-data Preferences { shows_hints: Bool = true }
+data Preferences { shows_hints: Bool = true, is_muted: Bool = false }
 Preferences is Json
 
 live saved = storage.slot("preferences", Preferences {})
 
 pub live shows_hints = @saved.value.shows_hints
+pub live is_muted = @saved.value.is_muted
 
 pub fn toggle_hints() { @saved.change(it => it.shows_hints = not it.shows_hints) }
+pub fn toggle_mute() { @saved.change(it => it.is_muted = not it.is_muted) }

@@ -1,8 +1,9 @@
 import test_tabs { css, wait }
 
-import ./page_helpers { between_friends, face, open_match, scores }
+import ./page_helpers { Listener, between_friends, face, open_match, scores }
+import ./speaker { Speaker }
 
-with test_tabs
+with test_tabs, Speaker = Listener {}
 
 test "the prompt follows a turn, and its button plays the lifted card" {
   tab = open_match(between_friends + "0c3b0a")

@@ -4,9 +4,11 @@ import storage
 import ./cards { Card }
 import ./contest { Contest, Setup }
 import ./game { Move, Seat }
+import ./music
 import ./notation
 import ./opponent { Opponent }
 import ./scene { Scene, preview_of, scene_on }
+import ./speaker
 
 // These pauses give people time to follow the computer, and to look at a chord before it goes.
 const thinking_time = 1200ms
@@ -61,6 +63,7 @@ pub fn press_in_hand(slot: Int) {
   if @lifted == card { return choose(:play(slot)) }
   @lifted = card
   @pointed = none
+  speaker.sound(music.audition(current.game.played, card))
 }
 
 pub fn play_lifted() {
@@ -86,5 +89,9 @@ task carry_on {
 
 fn after_move() {
   put_down()
-  if @contest is some(contest) { @saved.set(notation.write(contest)) }
+  current = @contest else return
+  @saved.set(notation.write(current))
+  if current.moves.last() is some(:play(_)) {
+    speaker.sound(music.bar(current.game.played, current.game.turn))
+  }
 }

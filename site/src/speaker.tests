@@ -1,0 +1,40 @@
+import test_tabs { css, wait }
+
+import ./page_helpers { Listener, between_friends, face, heard, open_match, play, take_turn }
+
+test "a card is heard softly when it's lifted, and struck once when it's played"
+    with test_tabs, Speaker = Listener {} {
+  tab = open_match(between_friends)
+  tab.click(css(face("low F")))
+  expect heard(:answer) == [5] and heard(:strike).is_empty()
+  tab.click("Play it")
+  tab.click(css(face("high G")))
+  expect heard(:strike) == [5]
+}
+
+test "the computer's note is heard" with test_tabs, Speaker = Listener {} {
+  _ = open_match("echo-first-9-0a")
+  wait(1m)
+  expect heard(:strike) == [6]
+}
+
+test "turning the sound off silences what's ringing, and what comes after"
+    with test_tabs, Speaker = Listener {} {
+  tab = open_match(between_friends)
+  tab.click("Sound")
+  take_turn(tab, "low F", "high G")
+  expect Speaker.hush.calls.size == 1 and Speaker.play.calls.is_empty()
+  tab.click("Sound")
+  play(tab, "middle A")
+  expect heard(:strike) == [21]
+}
+
+test "the real instrument plays, hushes and plays again without an error" with test_tabs {
+  set_time_limit(120s)
+  tab = open_match(between_friends + "0c3b")
+  take_turn(tab, "low C", "high A♭")
+  tab.click("Sound")
+  tab.click("Sound")
+  play(tab, "middle E")
+  expect tab.count(css(".chord")) == 1
+}

@@ -1,0 +1,80 @@
+// The instrument: glassy tones made of sine waves, in a room that sounds like a stone tank.
+import browser
+import math { tau }
+
+import ./music { Tone, Voice }
+
+// Each of a voice's partials is a multiple of its pitch, and a share of its volume.
+table timbre(voice: Voice) -> [(F64, F64)] {
+  :strike => [(1.0, 0.2), (2.0, 0.08), (3.0, 0.035), (4.01, 0.02), (6.03, 0.006)]
+  :answer => [(1.0, 0.1), (2.0, 0.035), (3.0, 0.012)]
+  :hum    => [(1.0, 0.035), (2.003, 0.012)]
+  :glint  => [(1.0, 0.035), (2.0, 0.004)]
+}
+
+const reverb_seconds = 4.5
+const silence = 0.0001
+
+// Builds the room, and returns the node to play into.
+pub fn build_room(context: BaseAudioContext) -> AudioNode {
+  input = GainNode(context)
+  limiter = DynamicsCompressorNode(context, threshold: -12, ratio: 8)
+  limiter.connect(context.destination)
+  input.connect(GainNode(context, gain: 0.7)).connect(limiter)
+  input
+    .connect(ConvolverNode(context, buffer: impulse(context)))
+    .connect(BiquadFilterNode(context, type: :lowpass, frequency: 2600))
+    .connect(GainNode(context, gain: 0.8))
+    .connect(limiter)
+  input
+}
+
+// A room's answer to one clap is noise that dies away, and it's a little different in each ear.
+fn impulse(context: BaseAudioContext) -> AudioBuffer {
+  length = (context.sample_rate * reverb_seconds).to_int_clamped(1, 2_000_000)
+  buffer = context.create_buffer(2, length, context.sample_rate)
+  var noise = 1
+  for channel in 0..2 {
+    var samples = List<F32>()
+    for i in 0..length {
+      noise = noise * 48_271 % 2_147_483_647
+      samples.push(F32((F64(noise) / 1_073_741_824.0 - 1.0) * (-6.0 * F64(i) / F64(length)).exp()))
+    }
+
+    buffer.copy_to_channel(samples, channel)
+  }
+
+  buffer
+}
+
+// Schedules a tone, counting its start from `origin` on the context's clock.
+pub fn schedule(context: BaseAudioContext, output: AudioNode, tone: Tone, origin: F64) {
+  start = origin + F64(tone.start_ms) / 1000.0
+
+  // A note comes from its own side of the dial.
+  panner = StereoPannerNode(context, pan: 0.55 * (F64(tone.height) * tau / 12.0).sin())
+  panner.connect(output)
+  for (multiple, share) in timbre(tone.voice) {
+    // The higher partials of something that's struck die first.
+    end = start
+      + F64(tone.length_ms) / 1000.0 / if tone.voice == :hum { 1.0 } else { multiple.sqrt() }
+    volume = GainNode(context, gain: 0)
+    shape_volume(volume.gain, tone.voice, share * F64(tone.loudness) / 100.0, start, end)
+    wave = OscillatorNode(context, frequency: tone.hertz() * multiple)
+    wave.connect(volume).connect(panner)
+    wave.start(start)
+    wave.stop(end)
+  }
+}
+
+fn shape_volume(gain: AudioParam, voice: Voice, peak: F64, start: F64, end: F64) {
+  gain.set_value_at_time(0, start)
+  if voice == :hum {
+    gain.linear_ramp_to_value_at_time(peak, start + 0.6)
+    gain.linear_ramp_to_value_at_time(peak * 0.8, end - 0.6)
+    gain.linear_ramp_to_value_at_time(0, end)
+  } else {
+    gain.linear_ramp_to_value_at_time(peak, start + if voice == :answer { 0.03 } else { 0.006 })
+    gain.exponential_ramp_to_value_at_time(silence, end)
+  }
+}
