@@ -8,6 +8,7 @@
     "key tank own"
     "key tank prompt"
     "key tank ." 1fr
+    "strip strip strip"
     / 12rem minmax(0, 1fr) minmax(22rem, 28rem);
   gap: 0.2rem 1.5rem;
 }
@@ -16,12 +17,13 @@
 .rival { grid-area: rival }
 .market { grid-area: market }
 .own { grid-area: own }
+.strip { grid-area: strip; margin-block: 0.6rem }
 .prompt { grid-area: prompt }
 
 @media (max-width: 1150px) {
-  .board { grid-template: "tank rival" "tank market" "tank own" "tank prompt" "key key" / minmax(0, 1fr) minmax(22rem, 44%) }
+  .board { grid-template: "tank rival" "tank market" "tank own" "tank prompt" "strip strip" "key key" / minmax(0, 1fr) minmax(22rem, 44%) }
 }
 
 @media (max-width: 760px) {
-  .board { --card-height: 4.4rem; grid-template: "rival" "tank" "market" "own" "prompt" "key" / minmax(0, 1fr) }
+  .board { --card-height: 4.4rem; grid-template: "rival" "tank" "market" "own" "prompt" "strip" "key" / minmax(0, 1fr) }
 }

@@ -5,6 +5,7 @@ import ./game { seat_on }
 import ./hints { chords_in_reach }
 import ./preferences
 import ./prompt { Prompt }
+import ./roll { Roll }
 import ./rows { Hand, Market }
 import ./session
 import ./shapes { Shapes }
@@ -20,6 +21,7 @@ pub view Board(contest: Contest) {
     <div class="market"><Market contest={contest}/></div>
     <div class="own"><Hand contest={contest} seat={contest.setup.host}/></div>
     <div class="prompt"><Prompt contest={contest}/></div>
+    <div class="strip"><Roll game={contest.game} now={contest.game.turn}/></div>
     <aside class="key seat-{seat_on(@scene.turn).name}">
       <Shapes current={@scene.splash?.outcome.chord?.shape}/>
     </aside>

@@ -1,0 +1,48 @@
+// The piece so far, as a strip. Time runs to the right, and each note is as long as it counts.
+import ./cards { longest_ring }
+import ./game { Game, seat_on, turn_count }
+import ./words { signed }
+
+// The last card may ring on after the last turn.
+const column_count = turn_count + longest_ring - 1
+
+// `now` is the column to mark. A press on the strip sends the column that's under it.
+pub view Roll(game: Game, now: Size, on.seek: Size) {
+  <div
+    class="roll"
+    role="img"
+    aria-label="The piece, with {game.played.size.with_noun("note", "notes")}"
+    on.click={on.seek(
+      (event.x * F64(column_count) / event.width).to_int_clamped(0, column_count - 1)
+    )}
+  >
+    <div class="coda" style.left="{percent(turn_count)}%"></div>
+    <div class="now" style.left="{percent(now)}%" style.width="{percent(1)}%"></div>
+    <div class="notes">
+      for turn, card in game.played key turn {
+        <div
+          class="note seat-{seat_on(turn).name}"
+          class.counting={turn <= now < turn + card.turns()}
+          style.left="{percent(turn)}%"
+          style.width="{percent(card.turns())}%"
+          style.bottom="{card.height() * 100 / 35}%"
+        ></div>
+      }
+    </div>
+    for turn, outcome in game.outcomes key turn {
+      <span
+        class="earned seat-{seat_on(turn).name}"
+        class.loss={outcome.points() < 0}
+        style.left="{percent(turn)}%"
+        style.width="{percent(1)}%"
+      >
+        {signed(outcome.points())}
+      </span>
+    }
+    if game.played.is_empty() {
+      <p>"The piece that you make together will be written here."</p>
+    }
+  </div>
+}
+
+fn percent(columns: Int) -> F64 { F64(columns * 10_000 / column_count) / 100.0 }
