@@ -4,6 +4,7 @@ import ./board { Board }
 import ./contest { Contest }
 import ./game { Seat, turn_count }
 import ./preferences
+import ./recital { Recital }
 import ./session
 import ./speaker { Speaker, WebAudio }
 import ./welcome { Welcome }
@@ -20,7 +21,13 @@ view Page() {
     if session.is_at_table and session.contest is some(contest) {
       <div class="room">
         <TopBar contest={contest}/>
-        <Board contest={contest}/>
+        if contest.game.phase() == :over {
+          <Recital contest={contest} starts_playing={session.has_just_ended}>
+            <button on.click={session.start(contest.setup.opponent)}>"Play again"</button>
+          </Recital>
+        } else {
+          <Board contest={contest}/>
+        }
       </div>
     } else {
       <Welcome/>

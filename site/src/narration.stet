@@ -2,7 +2,7 @@
 import ./cards { Card, pitch_name }
 import ./chords { Outcome }
 import ./contest { Contest }
-import ./game { outcome_after, seat_on }
+import ./game { Game, Seat, outcome_after, seat_on }
 import ./opponent { sight_of }
 import ./words { signed }
 
@@ -56,4 +56,38 @@ pub fn instruction(contest: Contest, lifted: Card?) -> Text {
   if game.phase() == :drafting { return "{whose} draft: take one of the three cards." }
   card = lifted else return "{whose} turn: pick a card to try it."
   "{whose} {card.name()}: {describe(outcome_after(game.played, card))}."
+}
+
+pub fn verdict(contest: Contest) -> Text {
+  game = contest.game
+  winner = game.leader() else return "A draw, in harmony"
+  is_you = winner == contest.setup.host and contest.setup.opponent is not none
+  margin = game.score(winner) - game.score(winner.other())
+  "{contest.setup.name(winner)} {if is_you { "win" } else { "wins" }} by {margin}"
+}
+
+// As in "9 chords, 1 clash".
+pub fn tally(game: Game, seat: Seat) -> Text {
+  var chords = 0, clashes = 0
+  for turn, outcome in game.outcomes {
+    if seat_on(turn) != seat { continue }
+    if outcome.chord is not none { chords += 1 }
+    clashes += outcome.clashes.size
+  }
+
+  "{chords.with_noun("chord", "chords")}, {clashes.with_noun("clash", "clashes")}"
+}
+
+// The first of the turns that scored the most.
+pub fn best_turn(game: Game) -> Size {
+  most = game.outcomes.map(outcome => outcome.points()).max()
+  game.outcomes.find_where(outcome => outcome.points() == most) else 0
+}
+
+// What the dial shows at this position in the playback.
+pub fn caption(contest: Contest, position: Size?) -> Text {
+  best = best_turn(contest.game)
+  turn = position else return "The best turn was number {best + 1}. {news_of(contest, best)}"
+  if turn >= contest.game.played.size { return "The last notes fade." }
+  "Turn {turn + 1}. {news_of(contest, turn)}"
 }

@@ -8,6 +8,11 @@ import ./speaker { Speaker }
 // middle E, low C sharp and middle A. High A flat, low A and high G are face up.
 pub const between_friends = "friend-first-10-"
 
+// The turns of this match score 0 0 1 4 4 2 5 4 2 7 3 4 4 7 3 4 4 5 5 4 2 4 2 4, so it ends 35
+// to 49.
+pub const all_but_the_last_turn = "1a0a0b2c3c0a3a0a1b0b1b2a3c1a3a3b3c0c3a3a0a2a0z"
+pub const finished = "10-{all_but_the_last_turn}1z"
+
 // Opens the page on a match that was saved in this notation.
 pub fn open_match(notation: Str) -> BrowserTab {
   tab = open_tab("/")

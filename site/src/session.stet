@@ -8,7 +8,7 @@ import ./music
 import ./notation
 import ./opponent { Opponent }
 import ./scene { Scene, preview_of, scene_on }
-import ./speaker
+import ./speaker { Speaker }
 
 // These pauses give people time to follow the computer, and to look at a chord before it goes.
 const thinking_time = 1200ms
@@ -21,6 +21,9 @@ pub var contest: Contest? = notation.read(@saved.value)
 
 // The first screen can be opened in the middle of a match, which then waits.
 pub var is_at_table = @contest is not none
+
+// The piece plays by itself when a match ends, but not when someone comes back to it.
+pub var has_just_ended = false
 
 // A first press lifts a card, and a second plays it. Pointing at one only shows what it would do.
 pub var lifted: Card? = none
@@ -43,10 +46,17 @@ pub fn start(opponent: Opponent?) {
   host = @contest?.setup.host.other() else Seat.second
   @contest = Contest(Setup { seed: u32(Random.below(1_000_000_000)), opponent, host })
   @is_at_table = true
+  Speaker.hush()
   after_move()
 }
 
-pub fn leave_table() { @is_at_table = false }
+pub fn leave_table() {
+  @is_at_table = false
+  @has_just_ended = false
+  put_down()
+  Speaker.hush()
+}
+
 pub fn return_to_table() { @is_at_table = true }
 
 pub fn point_at(card: Card?) { @pointed = card }
@@ -91,6 +101,7 @@ fn after_move() {
   put_down()
   current = @contest else return
   @saved.set(notation.write(current))
+  @has_just_ended = current.game.phase() == :over
   if current.moves.last() is some(:play(_)) {
     speaker.sound(music.bar(current.game.played, current.game.turn))
   }

@@ -1,0 +1,41 @@
+.recital {
+  display: grid;
+  grid-template:
+    "tank ." 1fr
+    "tank result"
+    "tank player"
+    "tank next"
+    "tank ." 1fr
+    "strip strip"
+    / minmax(0, 1fr) minmax(20rem, 30rem);
+  gap: 0 1.5rem;
+}
+.tank { grid-area: tank; place-self: center; width: min(100%, var(--tank-size)) }
+.strip { grid-area: strip; margin-top: 0.8rem; cursor: pointer }
+
+.result { grid-area: result }
+h2 { margin: 0; font-size: clamp(1.9rem, 3.6vw, 2.8rem); line-height: 1.1 }
+dl { display: grid; grid-template-columns: 1fr 1fr; gap: 0.8rem; margin: 1.1rem 0 0 }
+dl div { padding: 0.8rem 1rem; border-radius: 14px; background: color-mix(in srgb, var(--seat) 9%, transparent) }
+dt { color: var(--seat); font: 1.15rem var(--font-heading) }
+dd { margin: 0 }
+.score { font: 3rem/1.1 var(--font-heading); font-variant-numeric: lining-nums }
+.tally { color: var(--dim); font-size: 0.85rem }
+
+.player { grid-area: player; margin-top: 1.5rem }
+.transport { display: flex; align-items: center; gap: 1rem }
+.transport button { flex: none; min-width: 10rem; min-height: 2.75rem }
+.transport input { flex: 1; min-width: 0 }
+.caption { min-height: 2.8em; margin: 0.7rem 0 0.6rem; color: var(--dim); font-size: 0.95rem; line-height: 1.4 }
+
+.next { grid-area: next; display: flex; flex-wrap: wrap; gap: 0.5rem }
+
+@media (max-width: 760px) {
+  .recital { grid-template: "result" "tank" "player" "strip" "next" / minmax(0, 1fr); gap: 0.7rem; padding-inline: 0.4rem }
+  h2 { text-align: center }
+  dl { margin-top: 0.6rem }
+  dl div { padding: 0.4rem 0.8rem }
+  .score { font-size: 2rem }
+  .player, .strip { margin-top: 0 }
+  .caption { margin-bottom: 0 }
+}

@@ -1,0 +1,95 @@
+// The end of a match: who won, and the whole of it played back as music.
+import icons { Icon }
+
+import ./contest { Contest }
+import ./dial { Dial }
+import ./game { Seat }
+import ./music
+import ./narration
+import ./roll { Roll }
+import ./scene { scene_on }
+import ./speaker { Speaker }
+import ./words { with_minus }
+
+// The children are the buttons for what to do next.
+pub view Recital(contest: Contest, starts_playing: Bool, children: view()) {
+  var is_playing = starts_playing
+  var seek_count = 0
+
+  // Before the piece begins and after it ends, there's no position, and the dial has its best turn.
+  var position: Size? = none
+  live bar = @position else narration.best_turn(contest.game)
+  live bar_count = music.bar_count(contest.game.played)
+
+  task perform {
+    run while @is_playing
+    restart on @seek_count
+
+    for next in (@position else 0)..@bar_count {
+      @position = next
+      speaker.sound(music.bar(contest.game.played, next))
+      await sleep(Duration.from_ms(music.bar_ms))
+    }
+
+    @position = none
+    @is_playing = false
+  }
+
+  fn seek(wanted: Size) {
+    Speaker.hush()
+    @position = min(wanted, @bar_count - 1)
+    @seek_count += 1
+  }
+
+  fn play_or_pause() {
+    Speaker.hush()
+    @is_playing = not @is_playing
+  }
+
+  <div class="recital">
+    <Result contest={contest}/>
+    <div class="tank"><Dial scene={scene_on(contest.game.played, @bar)}/></div>
+    <section class="player" aria-label="Playback">
+      <div class="transport">
+        <button class="primary" autofocus on.click={play_or_pause()}>
+          <Icon name={if @is_playing { icons.pause } else { icons.play }}/>
+          if @is_playing {
+            "Pause"
+          } else if @position is none {
+            "Hear the piece"
+          } else {
+            "Resume"
+          }
+        </button>
+        <input
+          type="range"
+          aria-label="Position"
+          min="0"
+          max={@bar_count - 1}
+          value={@position else 0}
+          on.input={seek(value)}
+        />
+      </div>
+      <p class="caption">{narration.caption(contest, @position)}</p>
+    </section>
+    <div class="next">children()</div>
+    <div class="strip"><Roll game={contest.game} now={@bar} on.seek={seek(value)}/></div>
+  </div>
+}
+
+view Result(contest: Contest) {
+  live seats: List<Seat> = [contest.setup.host, contest.setup.host.other()]
+
+  <section class="result">
+    <h2 role="status">{narration.verdict(contest)}</h2>
+    <dl>
+      for seat in @seats {
+        <div class="seat-{seat.name}">
+          <dt>{contest.setup.name(seat)}</dt>
+          <dd class="score">{with_minus(contest.game.score(seat))}</dd>
+          <dd class="tally">{narration.tally(contest.game, seat)}</dd>
+        </div>
+      }
+    </dl>
+  </section>
+}

@@ -1,0 +1,80 @@
+import test_tabs { css, open_tab, wait }
+
+import ./page_helpers { Listener, all_but_the_last_turn, finished, heard, open_match, play, scores }
+import ./speaker { Speaker }
+
+with test_tabs, Speaker = Listener {}
+
+test "the result names the winner, whichever seat is yours" {
+  tab = open_match("echo-first-{finished}")
+  expect tab.is_visible("Echo wins by 14") and tab.texts(css(".score")) == ["35", "49"]
+  expect tab.texts(css(".tally")) == ["11 chords, 5 clashes", "11 chords, 2 clashes"]
+  expect tab.is_visible("The best turn was number 10. Echo played high F♯: Velvet +7.")
+
+  other = open_match("echo-second-{finished}")
+  expect other.is_visible("You win by 14") and other.texts(css(".score")) == ["49", "35"]
+}
+
+test "level scores are a draw" {
+  tab = open_match("friend-first-1-0a1b1a3a0a2b2a3a1a2a3a0a0a1a1b0b3c2a2a2a1a0a0z0z")
+  expect tab.is_visible("A draw, in harmony") and tab.texts(css(".score")) == ["27", "27"]
+}
+
+test "the last turn has no draft, and then the piece plays by itself" {
+  tab = open_match("echo-second-10-{all_but_the_last_turn}")
+  play(tab, "high D")
+  expect tab.count(css(".face:enabled")) == 0 and scores(tab) == ["35", "49"]
+  wait(3s)
+  expect tab.is_visible("Pause") and tab.is_visible("Turn 1. Echo played low C: no chord.")
+}
+
+test "the playback strikes all 24 notes in order, lets them fade, and stops" {
+  tab = open_match("echo-first-{finished}")
+  wait(10s)
+  expect heard(:strike).is_empty()
+  tab.click("Hear the piece")
+  wait(24 * 2400ms + 1s)
+  expect heard(:strike)
+    == [0, 24, 5, 21, 9, 16, 27, 1, 20, 30, 32, 29, 10, 8, 15, 12, 3, 31, 6, 22, 11, 18, 23, 26]
+  expect tab.is_visible("The last notes fade.") and tab.texts(css(".place.lit")) == ["D", "F♯", "B"]
+  wait(3 * 2400ms)
+  expect tab.is_visible("Hear the piece") and heard(:strike).size == 24
+}
+
+test "a pause is silent, and the piece resumes from the bar that's been picked" {
+  tab = open_match("echo-first-{finished}")
+  tab.click("Hear the piece")
+  wait(3s)
+  tab.click("Pause")
+  tab.type("Position", "3")
+  wait(1m)
+  expect heard(:strike) == [0, 24] and tab.texts(css(".place.lit")) == ["C", "F", "A"]
+  tab.click("Resume")
+  wait(1s)
+  tab.type("Position", "6")
+  wait(2s)
+  expect heard(:strike) == [0, 24, 21, 27] and tab.value("Position") == "6"
+}
+
+test "playing again stops the piece, and swaps the lead" {
+  tab = open_match("echo-second-{finished}")
+  tab.click("Hear the piece")
+  wait(1s)
+  tab.click("Play again")
+  wait(1m)
+  expect heard(:strike) == [0] and tab.is_visible("Turn 1 of 24") and scores(tab) == ["0", "0"]
+}
+
+test "a whole match can be played against each opponent" {
+  tab = open_tab("/")
+  tab.click(each("Drip", "Echo", "Undertow"))
+  tab.click("Begin")
+  for turn in 0..12 {
+    wait(4s)
+    tab.double_click(css("#hand-second .face:first-of-type"))
+    if turn < 11 { tab.click(css("#market .face:last-of-type")) }
+  }
+
+  wait(3s)
+  expect tab.count(css(".note")) == 24 and tab.is_visible("Play again")
+}
