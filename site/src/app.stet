@@ -1,4 +1,5 @@
 import icons { Icon }
+import widgets/toasts
 
 import ./board { Board }
 import ./contest { Contest }
@@ -15,7 +16,7 @@ view Page() {
   <main
     class.host-second={session.is_at_table and session.contest?.setup.host == Seat.second}
     on.pointerdown={Speaker.wake()}
-    on.click={Speaker.wake()}
+    on.pointerup={Speaker.wake()}
     on.keydown={Speaker.wake()}
   >
     if session.is_at_table and session.contest is some(contest) {
@@ -32,6 +33,7 @@ view Page() {
     } else {
       <Welcome/>
     }
+    <toasts.ToastList/>
   </main>
 }
 

@@ -39,17 +39,6 @@ pub fn bar(played: [Card], turn: Size) -> List<Tone> {
   tones
 }
 
-pub fn whole_piece(played: [Card]) -> List<Tone> {
-  var tones = List<Tone>()
-  for turn in 0..bar_count(played) {
-    for tone in bar(played, turn) {
-      tones.push(Tone { ..tone, start_ms: tone.start_ms + turn * bar_ms })
-    }
-  }
-
-  tones
-}
-
 // A card that's only being tried is heard softly, over the notes that it would join.
 pub fn audition(played: [Card], card: Card) -> List<Tone> {
   tried = Tone {

@@ -18,8 +18,8 @@ test "a bar strikes the new note, rolls its chord, and answers from the lowest n
 }
 
 test "a note hums in one bar for each of its turns, more softly each time" {
-  hums = whole_piece([card("high C")]).filter(tone => tone.voice == :hum)
-  expect hums.map(tone => (tone.start_ms, tone.loudness)) == [(0, 100), (2400, 76), (4800, 53)]
+  bars = List.filled_by(4, turn => bar([card("high C")], turn).filter(tone => tone.voice == :hum))
+  expect bars.map(hums => hums.map(tone => tone.loudness)) == [[100], [76], [53], []]
 }
 
 test "the piece lasts until the longest note has faded" {

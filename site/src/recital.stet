@@ -6,6 +6,7 @@ import ./dial { Dial }
 import ./game { Seat }
 import ./music
 import ./narration
+import ./recording { SaveButton }
 import ./roll { Roll }
 import ./scene { scene_on }
 import ./speaker { Speaker }
@@ -72,7 +73,10 @@ pub view Recital(contest: Contest, starts_playing: Bool, children: view()) {
       </div>
       <p class="caption">{narration.caption(contest, @position)}</p>
     </section>
-    <div class="next">children()</div>
+    <div class="next">
+      children()
+      <SaveButton played={contest.game.played}/>
+    </div>
     <div class="strip"><Roll game={contest.game} now={@bar} on.seek={seek(value)}/></div>
   </div>
 }

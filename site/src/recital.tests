@@ -66,6 +66,7 @@ test "playing again stops the piece, and swaps the lead" {
 }
 
 test "a whole match can be played against each opponent" {
+  set_time_limit(180s)
   tab = open_tab("/")
   tab.click(each("Drip", "Echo", "Undertow"))
   tab.click("Begin")

@@ -6,12 +6,13 @@ import ./words { signed }
 // The last card may ring on after the last turn.
 const column_count = turn_count + longest_ring - 1
 
-// `now` is the column to mark. A press on the strip sends the column that's under it.
+// `now` is the column to mark. A press on the strip sends the column that's under it. The strip
+// only repeats what the page says elsewhere, so screen readers skip it.
 pub view Roll(game: Game, now: Size, on.seek: Size) {
   <div
     class="roll"
-    role="img"
-    aria-label="The piece, with {game.played.size.with_noun("note", "notes")}"
+    role="presentation"
+    aria-hidden="true"
     on.click={on.seek(
       (event.x * F64(column_count) / event.width).to_int_clamped(0, column_count - 1)
     )}

@@ -37,7 +37,7 @@ var rig: Rig? = none
 fn wake_rig() {
   if @rig is none and window.supports("AudioContext") {
     context = AudioContext()
-    room = synth.build_room(context)
+    room = synth.build_room(context, synth.impulse_for(context), synth.build_limiter(context))
     @rig = Rig { context, room, fader: fader_into(context, room) }
   }
 

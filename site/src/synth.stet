@@ -12,38 +12,45 @@ table timbre(voice: Voice) -> [(F64, F64)] {
   :glint  => [(1.0, 0.035), (2.0, 0.004)]
 }
 
-const reverb_seconds = 4.5
+const reverb_seconds = 4.0
 const silence = 0.0001
 
-// Builds the room, and returns the node to play into.
-pub fn build_room(context: BaseAudioContext) -> AudioNode {
-  input = GainNode(context)
+// Builds the last stage, which keeps a full chord from clipping. It returns the node to play into.
+pub fn build_limiter(context: BaseAudioContext) -> AudioNode {
   limiter = DynamicsCompressorNode(context, threshold: -12, ratio: 8)
   limiter.connect(context.destination)
-  input.connect(GainNode(context, gain: 0.7)).connect(limiter)
-  input
-    .connect(ConvolverNode(context, buffer: impulse(context)))
+  limiter
+}
+
+// Builds the room, and returns the node to play into.
+pub fn build_room(context: BaseAudioContext, impulse: AudioBuffer, output: AudioNode) -> AudioNode {
+  input = GainNode(context, gain: 1.4)
+  input.connect(output)
+
+  // The echo is worked out once, and reaches the right ear a moment after the left.
+  ears = context.create_channel_merger(2)
+  echo = input
+    .connect(
+      ConvolverNode(context, buffer: impulse, channel_count: 1, channel_count_mode: :explicit)
+    )
     .connect(BiquadFilterNode(context, type: :lowpass, frequency: 2600))
-    .connect(GainNode(context, gain: 0.8))
-    .connect(limiter)
+  echo.connect(ears, 0, 0)
+  echo.connect(DelayNode(context, delay_time: 0.023)).connect(ears, 0, 1)
+  ears.connect(output)
   input
 }
 
-// A room's answer to one clap is noise that dies away, and it's a little different in each ear.
-fn impulse(context: BaseAudioContext) -> AudioBuffer {
+// The room's answer to one clap, which is noise that dies away.
+pub fn impulse_for(context: BaseAudioContext) -> AudioBuffer {
   length = (context.sample_rate * reverb_seconds).to_int_clamped(1, 2_000_000)
-  buffer = context.create_buffer(2, length, context.sample_rate)
-  var noise = 1
-  for channel in 0..2 {
-    var samples = List<F32>()
-    for i in 0..length {
-      noise = noise * 48_271 % 2_147_483_647
-      samples.push(F32((F64(noise) / 1_073_741_824.0 - 1.0) * (-6.0 * F64(i) / F64(length)).exp()))
-    }
-
-    buffer.copy_to_channel(samples, channel)
+  var samples = List<F32>(), noise = 1
+  for i in 0..length {
+    noise = noise * 48_271 % 2_147_483_647
+    samples.push(F32((F64(noise) / 1_073_741_824.0 - 1.0) * (-5.5 * F64(i) / F64(length)).exp()))
   }
 
+  buffer = context.create_buffer(1, length, context.sample_rate)
+  buffer.copy_to_channel(samples, 0)
   buffer
 }
 
