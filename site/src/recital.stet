@@ -9,6 +9,7 @@ import ./narration
 import ./recording { SaveButton }
 import ./roll { Roll }
 import ./scene { scene_on }
+import ./sharing { LinkButton }
 import ./speaker { Speaker }
 import ./words { with_minus }
 
@@ -75,6 +76,7 @@ pub view Recital(contest: Contest, starts_playing: Bool, children: view()) {
     </section>
     <div class="next">
       children()
+      <LinkButton contest={contest}/>
       <SaveButton played={contest.game.played}/>
     </div>
     <div class="strip"><Roll game={contest.game} now={@bar} on.seek={seek(value)}/></div>

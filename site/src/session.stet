@@ -8,6 +8,7 @@ import ./music
 import ./notation
 import ./opponent { Opponent }
 import ./scene { Scene, preview_of, scene_on }
+import ./sharing
 import ./speaker { Speaker }
 
 // These pauses give people time to follow the computer, and to look at a chord before it goes.
@@ -87,7 +88,7 @@ pub fn choose(move: Move) {
 }
 
 task carry_on {
-  run while @is_at_table
+  run while @is_at_table and not sharing.is_link
   restart on @contest
 
   current = @contest else return

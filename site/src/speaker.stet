@@ -21,6 +21,11 @@ pub fn sound(tones: [Tone]) {
   if not preferences.is_muted { Speaker.play(tones) }
 }
 
+pub fn toggle_mute() {
+  preferences.toggle_mute()
+  Speaker.hush()
+}
+
 pub data WebAudio {}
 
 pub WebAudio is Speaker {

@@ -1,0 +1,37 @@
+import test_tabs { css, open_tab, wait }
+
+import ./page_helpers { Listener, finished, heard, open_match }
+import ./speaker { Speaker }
+
+with test_tabs, Speaker = Listener {}
+
+test "a copied link plays the same piece in someone else's browser" {
+  tab = open_match("echo-first-{finished}")
+  tab.click("Copy a link")
+  expect tab.is_visible("Copied. Anyone with the link can hear this piece.")
+  (_, some(fragment)) = (tab.copied() else "").cut('#') else panic("the link has no fragment")
+
+  visitor = open_tab("/#{fragment}", browser: "phone")
+  expect visitor.is_visible("Azure wins by 14") and visitor.texts(css(".score")) == ["35", "49"]
+  visitor.click("Hear the piece")
+  wait(8s)
+  expect heard(:strike) == [0, 24, 5, 21]
+  visitor.click("Make your own")
+  expect visitor.is_visible("Begin")
+}
+
+test "the visitor's own match waits behind a link" {
+  tab = open_match("echo-second-10-")
+  tab.visit("/#piece-echo-first-{finished}")
+  wait(1m)
+  tab.click("Make your own")
+  tab.click("Back to my match")
+  expect tab.is_visible("Turn 1 of 24") and heard(:strike).is_empty()
+}
+
+test "a link that's been cut short says so" {
+  tab = open_tab("/#piece-{each("echo-first-10-1a0a0b", "echo-fi")}")
+  expect tab.is_visible("This link has no piece in it")
+  tab.click("Make your own")
+  expect tab.is_visible("Begin")
+}

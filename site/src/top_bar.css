@@ -1,0 +1,11 @@
+header { display: flex; align-items: center; gap: 0.25rem }
+h1 { margin: 0 1rem 0 0; font-size: 1.35rem; white-space: nowrap }
+.turn { margin: 0; color: var(--dim); white-space: nowrap }
+.tools { display: flex; gap: 0.25rem; margin-inline-start: auto }
+.tools button { background: none; color: var(--dim) }
+.tools button:hover, .tools [aria-pressed="true"] { color: var(--ink) }
+
+@media (max-width: 760px) {
+  h1 { position: absolute; clip-path: inset(50%) }
+  .turn { padding-left: 0.5rem }
+}
