@@ -11,6 +11,7 @@ import ./roll { Roll }
 import ./scene { scene_on }
 import ./sharing { LinkButton }
 import ./speaker { Speaker }
+import ./turn_table { TurnsButton }
 import ./words { with_minus }
 
 // The children are the buttons for what to do next.
@@ -76,6 +77,7 @@ pub view Recital(contest: Contest, starts_playing: Bool, children: view()) {
     </section>
     <div class="next">
       children()
+      <TurnsButton contest={contest}/>
       <LinkButton contest={contest}/>
       <SaveButton played={contest.game.played}/>
     </div>

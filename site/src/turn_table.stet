@@ -1,0 +1,62 @@
+// A finished match, turn by turn.
+import fields { Fields }
+import icons { Icon }
+import extra/data_table
+import widgets/dialog
+
+import ./contest { Contest }
+import ./game { seat_on, total }
+import ./narration
+import ./words { signed, with_minus }
+
+data TurnRow { turn: Int, player: Text, note: Text, made: Text, points: Int, total: Int }
+TurnRow is Fields
+
+fn rows_of(contest: Contest) -> List<TurnRow> {
+  outcomes = contest.game.outcomes
+  List.filled_by(outcomes.size, turn => TurnRow {
+    turn: turn + 1,
+    player: contest.setup.name(seat_on(turn)),
+    note: contest.game.played[turn].name(),
+    made: narration.describe(outcomes[turn]),
+    points: outcomes[turn].points(),
+    total: total(outcomes[..turn + 1], seat_on(turn)),
+  })
+}
+
+pub view TurnsButton(contest: Contest) {
+  var is_open = false
+
+  <button on.click={@is_open = true}><Icon name={icons.list}/>"Turn by turn"</button>
+  if @is_open {
+    <dialog.Dialog class="turns" aria-label="The turns" on.close={@is_open = false}>
+      <header>
+        <h2>"Turn by turn"</h2>
+        <button on.click={@is_open = false}>"Close"</button>
+      </header>
+      <TurnTable contest={contest}/>
+    </dialog.Dialog>
+  }
+}
+
+view TurnTable(contest: Contest) {
+  live columns = [
+    data_table.column("turn", "Turn", numeric: true),
+    data_table.column("player", "Player"),
+    data_table.column("note", "Note", sortable: false),
+    data_table.column("made", "Made"),
+    data_table.column("points", "Points", numeric: true),
+    data_table.column("total", "Their total", numeric: true),
+  ]
+  live table = data_table.table(rows_of(contest), row => "{row.turn}", @columns, is_paged: false)
+
+  <data_table.Table table={@table} label="Turns">
+    view cell(row, field) {
+      match field {
+        "points" => "{signed(row.points)}"
+        "total" => "{with_minus(row.total)}"
+        else => "{@table.cell_text(row, field)}"
+      }
+    }
+  </data_table.Table>
+}
