@@ -3,6 +3,8 @@ import widgets/toasts
 
 import ./board { Board }
 import ./contest { Contest }
+import ./help { Help }
+import ./keys
 import ./recital { Recital }
 import ./session
 import ./sharing
@@ -13,7 +15,14 @@ import ./welcome { Welcome }
 with Speaker = WebAudio {}
 
 view Page() {
-  <main on.pointerdown={Speaker.wake()} on.pointerup={Speaker.wake()} on.keydown={Speaker.wake()}>
+  <main
+    on.pointerdown={Speaker.wake()}
+    on.pointerup={Speaker.wake()}
+    on.keydown={
+      Speaker.wake()
+      keys.press(event)
+    }
+  >
     if sharing.is_link {
       <LinkedPiece/>
     } else if session.is_at_table and session.contest is some(contest) {
@@ -21,6 +30,7 @@ view Page() {
     } else {
       <Welcome/>
     }
+    <Help/>
     <toasts.ToastList/>
   </main>
 }

@@ -84,7 +84,12 @@ pub fn play_lifted() {
 }
 
 pub fn choose(move: Move) {
-  if edit @contest is some(contest) and contest.choose(move) { after_move() }
+  if edit @contest is some(contest) and contest.choose(move) {
+    after_move()
+
+    // The card that had the focus has gone, and the draft is what comes next.
+    if move is :play(_) { Window.focus("market") }
+  }
 }
 
 task carry_on {

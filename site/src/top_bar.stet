@@ -1,6 +1,7 @@
 import icons { Icon }
 
 import ./game { Game, turn_count }
+import ./help
 import ./preferences
 import ./speaker
 
@@ -23,6 +24,7 @@ pub view TopBar(game: Game, on.leave) {
           <Icon name={if preferences.shows_hints { icons.lightbulb } else { icons.lightbulb_off }}/>
         </Tool>
       }
+      <Tool label="How to play" on.click={help.open()}><Icon name={icons.book_open}/></Tool>
       <Tool label="New match" on.click={on.leave()}><Icon name={icons.rotate_ccw}/></Tool>
     </div>
   </header>

@@ -1,6 +1,7 @@
 // The first screen, where the dial plays a silent phrase by itself.
 import ./cards { Card }
 import ./dial { Dial }
+import ./help
 import ./opponent { Opponent }
 import ./scene { scene_on }
 import ./session
@@ -69,6 +70,7 @@ view Choices() {
       if session.contest is not none {
         <button type="button" on.click={session.return_to_table()}>"Back to my match"</button>
       }
+      <button type="button" class="ghost" on.click={help.open()}>"How to play"</button>
     </div>
   </form>
 }

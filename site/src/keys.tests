@@ -1,0 +1,47 @@
+import test_tabs { css, open_tab, wait }
+
+import ./page_helpers { Listener, between_friends, open_match, scores }
+import ./speaker { Speaker }
+
+with test_tabs, Speaker = Listener {}
+
+test "a turn can be taken with the keys" {
+  tab = open_match(between_friends + "0c3b")
+  for key in ["s", "2", "1", "1", "1"] { tab.press(key) }
+
+  expect scores(tab) == ["4", "0"] and tab.is_focused(css("#market"))
+  tab.press("s")
+  expect tab.texts(css("#hand-first .face svg")) == ["B", "A♭", "G", "A♭"]
+  expect tab.texts(css("#hand-first .register")) == ["low", "middle", "high", "low"]
+}
+
+test "Escape puts a card down, so that its key only lifts it again" {
+  tab = open_match(between_friends)
+  for key in ["1", "escape", "1"] { tab.press(key) }
+
+  expect tab.count(css(".note")) == 0 and tab.is_visible("Play it")
+}
+
+test "keys pick no card for the computer, behind the rules, or on the first screen" {
+  tab = open_match("echo-second-10-")
+  for key in ["1", "1", "a"] { tab.press(key) }
+
+  expect tab.count(css(".note")) == 0
+  wait(1m)
+  for key in ["?", "1", "1"] { tab.press(key) }
+
+  tab.click("Close")
+  tab.click("New match")
+  for key in ["1", "1"] { tab.press(key) }
+
+  tab.click("Back to my match")
+  expect tab.count(css(".note")) == 1 and not tab.is_visible("Play it")
+}
+
+test "the rules open from the first screen, and Escape closes them" {
+  tab = open_tab("/")
+  tab.click("How to play")
+  expect tab.count(css("dialog ol li")) == 6
+  tab.press("escape")
+  expect tab.count(css("dialog")) == 0
+}
