@@ -6,6 +6,9 @@
   color-scheme: dark;
   --font-heading: "Iowan Old Style", "Palatino Linotype", Palatino, Georgia, "Liberation Serif", serif;
   --radius: 10px;
+  --popover: #122127;
+  --card: #122127;
+  --secondary: #1e323a;
   --night: #0a1216;
   --panel: #ffffff09;
   --line: #ffffff1c;
@@ -25,7 +28,9 @@ body {
   background: radial-gradient(ellipse 80% 70% at 45% 35%, #15262c, var(--night)) fixed var(--night);
 }
 
-h1, h2 { font-weight: 500; letter-spacing: 0 }
+h1, h2 { font-family: var(--font-heading); font-weight: 500; letter-spacing: 0 }
+
+:root:has(:modal) { overflow: hidden }
 
 /* Whatever belongs to a player takes its color from --seat. */
 .seat-first { --seat: var(--first) }

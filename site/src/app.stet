@@ -1,4 +1,5 @@
 // Chooses the screen: a piece from a link, the match at the table, or the first screen.
+import icons { Icon }
 import widgets/toasts
 
 import ./board { Board }
@@ -36,10 +37,12 @@ view Page() {
 }
 
 view OwnMatch(contest: Contest) {
-  <Room contest={contest} on.leave={session.leave_table()}>
+  <Room key={contest.setup} contest={contest} on.leave={session.leave_table()}>
     if contest.game.phase() == :over {
       <Recital contest={contest} starts_playing={session.has_just_ended}>
-        <button on.click={session.start(contest.setup.opponent)}>"Play again"</button>
+        <button on.click={session.start(contest.setup.opponent)}>
+          <Icon name={icons.repeat}/>"Play again"
+        </button>
       </Recital>
     } else {
       <Board contest={contest}/>
@@ -69,7 +72,11 @@ view LinkedPiece() {
 }
 
 view Room(contest: Contest, on.leave, children: view()) {
-  <div class="room" class.host-second={contest.setup.host == :second}>
+  <div
+    class="room"
+    class.host-second={contest.setup.host == :second}
+    on.mount={Window.scroll("html", 0, 0)}
+  >
     <TopBar game={contest.game} on.leave={on.leave()}/>
     children()
   </div>

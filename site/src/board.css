@@ -21,7 +21,7 @@
 .prompt { grid-area: prompt }
 
 @media (max-width: 1150px) {
-  .board { grid-template: "tank rival" "tank market" "tank own" "tank prompt" "strip strip" "key key" / minmax(0, 1fr) minmax(22rem, 44%) }
+  .board { --card-height: clamp(4.6rem, min(10vw, 14dvh), 7rem); grid-template: "tank rival" "tank market" "tank own" "tank prompt" "strip strip" "key key" / minmax(0, 1fr) minmax(22rem, 44%) }
 }
 
 @media (max-width: 760px) {

@@ -24,7 +24,7 @@ pub view Help() {
       <Shapes/>
       <div class="wide-only">
         <h3>"Keys"</h3>
-        <shortcuts.Sheet commands={keys.commands}/>
+        <shortcuts.Sheet class="keys" commands={keys.commands}/>
       </div>
     </dialog.Dialog>
   }

@@ -28,7 +28,8 @@ dd { margin: 0 }
 .transport input { flex: 1; min-width: 0 }
 .caption { min-height: 2.8em; margin: 0.7rem 0 0.6rem; color: var(--dim); font-size: 0.95rem; line-height: 1.4 }
 
-.next { grid-area: next; display: flex; flex-wrap: wrap; gap: 0.5rem }
+.next { grid-area: next; display: grid; grid-template-columns: 1fr 1fr; gap: 0.5rem }
+.next > :global(button) { min-height: 2.5rem }
 
 @media (max-width: 760px) {
   .recital { grid-template: "result" "tank" "player" "strip" "next" / minmax(0, 1fr); gap: 0.7rem; padding-inline: 0.4rem }

@@ -22,7 +22,7 @@ pub view Hand(contest: Contest, seat: Seat) {
   <section
     id="hand-{seat.name}"
     class="cards seat-{seat.name}"
-    class.active={@is_moving}
+    class.active={@is_moving and contest.game.phase() != :drafting}
     tabindex="-1"
   >
     <header>

@@ -7,12 +7,14 @@ with test_tabs, Speaker = Listener {}
 
 test "the table has every turn, with its player's running total" {
   tab = open_match("echo-first-{finished}")
+  tab.resize(1280, 800)
   tab.click("Turn by turn")
   cells = tab.texts(css("tbody td"))
   expect cells.size == 24 * 6
   expect cells[30..36] == ["6", "Echo", "middle E", "Tender +4, clash with F −2", "+2", "6"]
   expect cells[132..138] == ["23", "You", "middle B", "Bright +4, clash with B♭ −2", "+2", "35"]
   expect cells[138..] == ["24", "Echo", "high D", "Tender +4", "+4", "49"]
+  expect not tab.overflows_horizontally(css("dialog div:has(> table)"))
   tab.click("Close")
   expect tab.count(css("dialog")) == 0
 }

@@ -31,7 +31,11 @@ label small { color: var(--dim) }
 button { min-height: 2.75rem }
 
 @media (max-width: 760px) {
-  .welcome { grid-template-columns: minmax(0, 28rem); gap: 1.25rem; padding: 1.25rem }
-  .tank { width: min(68%, 32dvh); margin-inline: auto }
-  .lead { font-size: 0.95rem }
+  .welcome { grid-template-columns: minmax(0, 28rem); gap: 1rem; padding: 1rem }
+  .tank { width: min(68%, 30dvh); margin-inline: auto }
+  section, form { gap: 0.7rem }
+  .lead { font-size: 0.9rem; line-height: 1.4 }
+  fieldset { grid-template-columns: 1fr 1fr }
+  label { align-items: start; gap: 0.5rem; padding: 0.45rem 0.6rem }
+  label small { display: block; font-size: 0.72rem; line-height: 1.25 }
 }

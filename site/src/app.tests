@@ -1,0 +1,47 @@
+import test_tabs { css, open_blank_tab, open_tab }
+
+import ./page_helpers { Listener, between_friends, face, finished, open_match, scores }
+import ./speaker { Speaker }
+
+with test_tabs, Speaker = Listener {}
+
+test "every screen fits a narrow phone" {
+  set_time_limit(120s)
+  tab = open_match(each("", between_friends + "0c3b", "undertow-second-{finished}"))
+  tab.resize(340, 640)
+  expect not tab.overflows_horizontally(css("html"))
+}
+
+test "a finger lifts a card with one tap, and plays it with another" {
+  set_time_limit(120s)
+  _ = open_match(between_friends + "0c3b")
+  tab = open_blank_tab()
+  tab.add_touch_screen()
+  tab.visit("/")
+  tab.tap(css(face("low C")))
+  expect scores(tab) == ["0", "0"] and tab.count(css(".preview .chord")) == 1
+  tab.tap(css(face("low C")))
+  expect scores(tab) == ["4", "0"] and tab.count(css(".preview")) == 0
+}
+
+test "two tabs that are open on one match don't move in each other's" {
+  tab = open_match(between_friends + "0c3b")
+  other = open_tab("/")
+  tab.double_click(css(face("low C")))
+  other.double_click(css(face("middle A♭")))
+  expect scores(tab) == ["4", "0"] and scores(other) == ["−2", "0"]
+  tab.reload()
+  expect scores(tab) == ["−2", "0"]
+}
+
+test "the match goes on when nothing can be saved" {
+  tab = open_match(between_friends + "0c3b")
+  tab.set_storage_full(true)
+  tab.double_click(css(face("low C")))
+  expect scores(tab) == ["4", "0"]
+}
+
+test "pressing things at random never breaks a match" {
+  set_time_limit(120s)
+  open_match(each(between_friends, "echo-second-10-")).run_random_steps(80)
+}
