@@ -6,9 +6,9 @@
   color-scheme: dark;
   --font-heading: "Iowan Old Style", "Palatino Linotype", Palatino, Georgia, "Liberation Serif", serif;
   --radius: 10px;
-  --popover: #122127;
-  --card: #122127;
-  --secondary: #1e323a;
+  --popover: light-dark(white, #122127);
+  --card: light-dark(white, #122127);
+  --secondary: light-dark(#eef3f4, #1e323a);
   --night: #0a1216;
   --panel: #ffffff09;
   --line: #ffffff1c;

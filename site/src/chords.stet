@@ -87,12 +87,19 @@ pub fn clashes_with(new: Pitch, ringing: [Pitch]) -> List<Pitch> {
 }
 
 pub fn outcome_of(new: Pitch, ringing: [Pitch]) -> Outcome {
+  claim result.chord == best_chord(new, ringing) and result.clashes == clashes_with(new, ringing)
+
   Outcome { chord: best_chord(new, ringing), clashes: clashes_with(new, ringing) }
 }
 
 pub fn Outcome.gain(self) -> Int { @chord?.shape.points else 0 }
 pub fn Outcome.cost(self) -> Int { @clashes.size * clash_cost }
-pub fn Outcome.points(self) -> Int { @gain() - @cost() }
+
+pub fn Outcome.points(self) -> Int {
+  claim result == (@chord?.shape.points else 0) - 2 * @clashes.size
+
+  @gain() - @cost()
+}
 
 // Nobody is charged for building a shape that the page shows, since no chord clashes with itself.
 pub proof fn no_chord_has_neighbors(chord: Chord, pitch: Pitch) {

@@ -1,8 +1,8 @@
 // A match: the deal, whose turn it is, the moves that are allowed, and the score.
 import random
 
-import ./cards { Card, full_deck }
-import ./chords { Outcome, outcome_of }
+import ./cards { Card, Pitch, full_deck }
+import ./chords { Chord, Outcome, outcome_of }
 import ./echoes { pitches_on }
 
 pub const hand_size = 4
@@ -28,8 +28,36 @@ pub fn Seat.other(self) -> Seat {
   if self == :first { :second } else { :first }
 }
 
+spec fn is_ringing(played: [Card], pitch: Pitch) -> Bool {
+  any start in 0..played.size {
+    played[start].pitch == pitch and played.size - start < played[start].turns()
+  }
+}
+
 // What this card would earn as the next one to be played.
 pub fn outcome_after(played: [Card], card: Card) -> Outcome {
+  // A note that has faded can't help to make a chord, and can't cost anything either.
+  claim if result.chord is some(chord) {
+    chord.pitches().has(card.pitch)
+      and every pitch in chord.pitches() { pitch == card.pitch or is_ringing(played, pitch) }
+  }
+
+  claim every pitch in result.clashes { is_ringing(played, pitch) }
+
+  // Every note that still counts is taken into account.
+  claim every other: Chord {
+    if other.pitches().has(card.pitch)
+        and other.pitches().all(pitch => pitch == card.pitch or is_ringing(played, pitch)) {
+      result.gain() >= other.shape.points
+    }
+  }
+
+  claim every pitch: Pitch {
+    if is_ringing(played, pitch) and (pitch - card.pitch).abs() is 1 | 11 {
+      result.clashes.has(pitch)
+    }
+  }
+
   outcome_of(card.pitch, pitches_on(played, played.size))
 }
 
@@ -79,6 +107,9 @@ pub fn Game.phase(self) -> Phase {
 
 // What a seat has earned from these turns, which begin with the match's first.
 pub fn total(outcomes: [Outcome], seat: Seat) -> Int {
+  claim result == range_list(0, outcomes.size)
+    .sum(turn => if seat_on(turn) == seat { outcomes[turn].points() } else { 0 })
+
   var points = 0
   for turn, outcome in outcomes {
     if seat_on(turn) == seat { points += outcome.points() }

@@ -30,6 +30,11 @@ pub fn Sight.earns(self, card: Card) -> Int { outcome_after(@played, card).point
 
 // The most that the rival could score straight after this card, or 0 if the match ends with it.
 pub fn Sight.leaves(self, card: Card) -> Int {
+  claim if @played.size + 1 < turn_count and not @rival_hand.is_empty() {
+    (every reply in @rival_hand { outcome_after(@played + [card], reply).points() <= result })
+      and (any reply in @rival_hand { outcome_after(@played + [card], reply).points() == result })
+  }
+
   if @played.size + 1 >= turn_count { return 0 }
   played = @played + [card]
   @rival_hand.map(reply => outcome_after(played, reply).points()).max() else 0
@@ -38,6 +43,7 @@ pub fn Sight.leaves(self, card: Card) -> Int {
 pub fn Opponent.choose_move(self, game: Game) -> Move {
   require game.phase() != :over
   claim game.allows(result)
+  claim if game.phase() == :playing { result == :play(@choose_play(sight_of(game))) }
 
   match game.phase() {
     :playing => :play(@choose_play(sight_of(game)))
