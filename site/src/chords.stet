@@ -43,22 +43,12 @@ pub fn best_chord(new: Pitch, ringing: [Pitch]) -> Chord? {
   }
 
   var best: Chord? = none
-  for at, shape in Shape.all {
-    invariant is_best_of(best, Shape.all[..at], new, ringing)
-
+  for shape in Shape.all {
     if best is some(chord) and chord.shape.points >= shape.points { continue }
     if completed_chord(shape, new, ringing) is some(chord) { best = chord }
   }
 
   best
-}
-
-spec fn is_best_of(best: Chord?, shapes: [Shape], new: Pitch, ringing: [Pitch]) -> Bool {
-  (if best is some(chord) { chord.is_completed_by(new, ringing) }) and every other: Chord {
-    if shapes.has(other.shape) and other.is_completed_by(new, ringing) {
-      best is some(chord) and chord.shape.points >= other.shape.points
-    }
-  }
 }
 
 // Turns one shape round the dial until the new note completes it.
