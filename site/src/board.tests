@@ -10,6 +10,9 @@ test "each card shows its pitch, its octave and its number of turns" {
   expect tab.texts(css("#hand-first .face svg")) == ["F", "C", "B", "A♭"]
   expect tab.texts(css("#hand-first .turns")) == ["7 turns", "7 turns", "6 turns", "4 turns"]
   expect tab.texts(css("#market .register")) == ["high", "low", "high"]
+
+  // On a card's own dial, A is at nine o'clock.
+  expect tab.attribute(css("{face("low A")} .own"), "cx") == "-29"
 }
 
 test "two friends score a chord, and then a chord with a clash" {

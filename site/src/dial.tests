@@ -7,6 +7,7 @@ test "the dial draws a chord through its notes, and counts each note down" {
   tab = open_tab("/")
   expect tab.texts(css(".place.lit")) == ["C", "E", "G"]
   expect tab.texts(css(".counter")) == ["5", "3", "5"]
+  expect tab.texts(css(".counter.seat-first")) == ["5", "3"]
   expect tab.texts(css(".caption text")) == ["Bright +4", "C major"]
   expect tab.attribute(css(".chord"), "points") == "0,-178 154,89 -89,154"
   expect tab.count(css(".crack")) == 0
@@ -25,4 +26,7 @@ test "a note leaves the dial after its last turn, and a clash is marked" {
 
   wait(2600ms)
   expect tab.texts(css(".cost")) == ["−2"] and tab.count(css(".crack")) == 1
+
+  // It's marked midway between A, at nine o'clock, and B flat, at ten.
+  expect tab.attribute(css(".cost"), "transform") == "translate(-201,-54)"
 }

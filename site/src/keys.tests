@@ -45,3 +45,11 @@ test "the rules open from the first screen, and Escape closes them" {
   tab.press("escape")
   expect tab.count(css("dialog")) == 0
 }
+
+test "a key that's held down only lifts its card" {
+  tab = open_match(between_friends)
+  tab.key_down("1")
+  tab.key_repeat("1")
+  tab.key_up("1")
+  expect tab.count(css(".note")) == 0 and tab.is_visible("Play it")
+}

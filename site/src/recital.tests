@@ -1,4 +1,4 @@
-import test_tabs { css, open_tab, wait }
+import test_tabs { BrowserTab, css, open_tab, wait }
 
 import ./page_helpers { Listener, all_but_the_last_turn, finished, heard, open_match, play, scores }
 import ./speaker { Speaker }
@@ -26,6 +26,11 @@ test "the last turn has no draft, and then the piece plays by itself" {
   expect tab.count(css(".face:enabled")) == 0 and scores(tab) == ["35", "49"]
   wait(3s)
   expect tab.is_visible("Pause") and tab.is_visible("Turn 1. Echo played low C: no chord.")
+
+  // It doesn't start again for someone who leaves and comes back.
+  tab.click("New match")
+  tab.click("Back to my match")
+  expect tab.is_visible("Hear the piece")
 }
 
 test "the playback strikes all 24 notes in order, lets them fade, and stops" {
@@ -54,6 +59,21 @@ test "a pause is silent, and the piece resumes from the bar that's been picked" 
   tab.type("Position", "6")
   wait(2s)
   expect heard(:strike) == [0, 24, 21, 27] and tab.value("Position") == "6"
+}
+
+test "a press on the strip goes to that turn, or to the last bar if it's past the end" {
+  set_time_limit(120s)
+  tab = open_match("echo-first-{finished}")
+  press_column(tab, 11.5)
+  expect tab.is_visible("Turn 12. Echo played high F: Bright +4.")
+  press_column(tab, 29.5)
+  expect tab.is_visible("The last notes fade.") and tab.texts(css(".place.lit")) == ["D", "B"]
+}
+
+fn press_column(tab: BrowserTab, column: F64) {
+  tab.point_at(css(".roll"), column * tab.bounding_box(css(".roll")).width / 30.0, 20.0)
+  tab.pointer_down()
+  tab.pointer_up()
 }
 
 test "playing again stops the piece, and swaps the lead" {

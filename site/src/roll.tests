@@ -21,6 +21,11 @@ test "the strip lights just the notes that count" {
   expect tab.count(css(".note")) == 5 and tab.count(css(".note.counting")) == 4
 }
 
+test "the strip stays on a turn until its draft is over" {
+  tab = open_match(between_friends + "0c3b0a1")
+  expect tab.attribute(css(".now"), "style") == "left: 10%; width: 3.33%;"
+}
+
 test "an empty strip says what it's for" {
   expect open_match(between_friends)
     .is_visible("The piece that you make together will be written here.")
