@@ -1,7 +1,7 @@
 .face {
   position: relative;
   display: grid;
-  grid-template-rows: auto minmax(0, 1fr) auto;
+  grid-template: auto minmax(0, 1fr) auto / minmax(0, 1fr);
   justify-items: center;
   gap: 0;
   width: 100%;

@@ -43,3 +43,10 @@ text { text-anchor: middle; dominant-baseline: central }
   to { transform: scale(1); opacity: 0 }
 }
 @keyframes surface { from { opacity: 0 } }
+
+/* The dial is drawn at about half size on a phone, so its words and counters grow to make up for it. */
+@media (max-width: 760px) {
+  .place circle, .place text, .counter circle, .counter text { scale: 1.15 }
+  .name { font-size: 46px }
+  .theory, .net, .cost { font-size: 26px }
+}
