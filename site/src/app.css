@@ -12,7 +12,15 @@
   padding: 0.5rem 1.5rem 0.2rem;
 }
 
-.broken-link { display: grid; gap: 1rem; place-content: center; justify-items: center; min-height: 100dvh; padding: 2rem; text-align: center }
+.broken-link {
+  display: grid;
+  gap: 1rem;
+  place-content: center;
+  justify-items: center;
+  min-height: 100dvh;
+  padding: 2rem;
+  text-align: center;
+}
 .broken-link p { color: var(--dim) }
 
 @media (max-width: 760px) {

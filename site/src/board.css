@@ -21,9 +21,15 @@
 .prompt { grid-area: prompt }
 
 @media (max-width: 1150px) {
-  .board { --card-height: clamp(4.6rem, min(10vw, 14dvh), 7rem); grid-template: "tank rival" "tank market" "tank own" "tank prompt" "strip strip" "key key" / minmax(0, 1fr) minmax(22rem, 44%) }
+  .board {
+    --card-height: clamp(4.6rem, min(10vw, 14dvh), 7rem);
+    grid-template: "tank rival" "tank market" "tank own" "tank prompt" "strip strip" "key key" / minmax(0, 1fr) minmax(22rem, 44%);
+  }
 }
 
 @media (max-width: 760px) {
-  .board { --card-height: 4.4rem; grid-template: "rival" "tank" "market" "own" "prompt" "strip" "key" / minmax(0, 1fr) }
+  .board {
+    --card-height: 4.4rem;
+    grid-template: "rival" "tank" "market" "own" "prompt" "strip" "key" / minmax(0, 1fr);
+  }
 }

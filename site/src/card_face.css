@@ -26,7 +26,10 @@
 .face:disabled { filter: brightness(0.78) saturate(0.8); cursor: default }
 .face:enabled { cursor: pointer; box-shadow: 0 0 0 1.5px var(--seat), 0 3px 10px #0008 }
 .face:enabled:hover { box-shadow: 0 0 0 3px var(--seat), 0 3px 14px #000a }
-.face:enabled[aria-pressed="true"] { translate: 0 -0.5rem; box-shadow: 0 0 0 3px var(--seat), 0 6px 22px var(--seat) }
+.face:enabled[aria-pressed="true"] {
+  translate: 0 -0.5rem;
+  box-shadow: 0 0 0 3px var(--seat), 0 6px 22px var(--seat);
+}
 .face:focus-visible { outline: 2px solid white; outline-offset: 4px }
 
 .turns { justify-self: start; padding-left: 0.1rem; font-size: 0.66rem; white-space: nowrap }
@@ -36,7 +39,12 @@
 svg { width: 100%; height: 100% }
 circle { fill: currentColor; opacity: 0.45 }
 circle.own { opacity: 1 }
-text { fill: currentColor; font: 600 27px var(--font-heading); text-anchor: middle; dominant-baseline: central }
+text {
+  fill: currentColor;
+  font: 600 27px var(--font-heading);
+  text-anchor: middle;
+  dominant-baseline: central;
+}
 
 .hint {
   --tone: var(--glow);

@@ -1,10 +1,20 @@
-.dial { display: block; width: 100%; border-radius: 50%; box-shadow: 0 24px 70px #000a; user-select: none }
+.dial {
+  display: block;
+  width: 100%;
+  border-radius: 50%;
+  box-shadow: 0 24px 70px #000a;
+  user-select: none;
+}
 text { text-anchor: middle; dominant-baseline: central }
 .track { fill: none; stroke: #bfeee61c; stroke-width: 1.5 }
 
 .ripples circle { fill: none; stroke: var(--seat); opacity: 0 }
 .ripples .plunge { stroke-width: 5; animation: spread 2.2s ease-out }
-.ripples .ripple { stroke-width: 1.5; animation: spread 1s ease-out infinite; animation-duration: inherit }
+.ripples .ripple {
+  stroke-width: 1.5;
+  animation: spread 1s ease-out infinite;
+  animation-duration: inherit;
+}
 
 .chord {
   fill: color-mix(in srgb, var(--seat) 11%, transparent);
@@ -15,11 +25,22 @@ text { text-anchor: middle; dominant-baseline: central }
   animation: surface 0.6s ease-out;
 }
 .preview .chord { stroke-width: 3; stroke-dasharray: 9 8; filter: none; animation: none }
-.in-reach { fill: #d5f4ef0a; stroke: #d5f4ef66; stroke-width: 2; stroke-dasharray: 1 7; stroke-linecap: round }
+.in-reach {
+  fill: #d5f4ef0a;
+  stroke: #d5f4ef66;
+  stroke-width: 2;
+  stroke-dasharray: 1 7;
+  stroke-linecap: round;
+}
 .crack { fill: none; stroke: var(--clash); stroke-width: 3.5; stroke-linejoin: round }
 .cost { fill: var(--clash); font-size: 21px; font-weight: 700 }
 
-.place circle { fill: #082028; stroke: #bfeee630; stroke-width: 1.5; transition: fill 0.5s, filter 0.5s }
+.place circle {
+  fill: #082028;
+  stroke: #bfeee630;
+  stroke-width: 1.5;
+  transition: fill 0.5s, filter 0.5s;
+}
 .place text { fill: #86a5aa; font: 22px var(--font-heading); transition: fill 0.5s }
 .place.lit circle { fill: var(--glow); filter: drop-shadow(0 0 12px #9cf0e4) }
 .place.lit text { fill: #06222a; font-weight: 700 }

@@ -1,4 +1,11 @@
-.prompt { display: flex; align-items: start; justify-content: space-between; gap: 0.8rem; min-height: 5.4rem; padding: 0.5rem 0.7rem 0 }
+.prompt {
+  display: flex;
+  align-items: start;
+  justify-content: space-between;
+  gap: 0.8rem;
+  min-height: 5.4rem;
+  padding: 0.5rem 0.7rem 0;
+}
 p { margin: 0 }
 .instruction { color: var(--seat); font: 1.2rem/1.3 var(--font-heading) }
 .news { margin-top: 0.2rem; color: var(--dim); font-size: 0.9rem; line-height: 1.4 }

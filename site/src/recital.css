@@ -16,7 +16,11 @@
 .result { grid-area: result }
 h2 { margin: 0; font-size: clamp(1.9rem, 3.6vw, 2.8rem); line-height: 1.1 }
 dl { display: grid; grid-template-columns: 1fr 1fr; gap: 0.8rem; margin: 1.1rem 0 0 }
-dl div { padding: 0.8rem 1rem; border-radius: 14px; background: color-mix(in srgb, var(--seat) 9%, transparent) }
+dl div {
+  padding: 0.8rem 1rem;
+  border-radius: 14px;
+  background: color-mix(in srgb, var(--seat) 9%, transparent);
+}
 dt { color: var(--seat); font: 1.15rem var(--font-heading) }
 dd { margin: 0 }
 .score { font: 3rem/1.1 var(--font-heading); font-variant-numeric: lining-nums }
@@ -26,13 +30,23 @@ dd { margin: 0 }
 .transport { display: flex; align-items: center; gap: 1rem }
 .transport button { flex: none; min-width: 10rem; min-height: 2.75rem }
 .transport input { flex: 1; min-width: 0 }
-.caption { min-height: 2.8em; margin: 0.7rem 0 0.6rem; color: var(--dim); font-size: 0.95rem; line-height: 1.4 }
+.caption {
+  min-height: 2.8em;
+  margin: 0.7rem 0 0.6rem;
+  color: var(--dim);
+  font-size: 0.95rem;
+  line-height: 1.4;
+}
 
 .next { grid-area: next; display: grid; grid-template-columns: 1fr 1fr; gap: 0.5rem }
 .next > :global(button) { min-height: 2.5rem }
 
 @media (max-width: 760px) {
-  .recital { grid-template: "result" "tank" "player" "strip" "next" / minmax(0, 1fr); gap: 0.7rem; padding-inline: 0.4rem }
+  .recital {
+    grid-template: "result" "tank" "player" "strip" "next" / minmax(0, 1fr);
+    gap: 0.7rem;
+    padding-inline: 0.4rem;
+  }
   h2 { text-align: center }
   dl { margin-top: 0.6rem }
   dl div { padding: 0.4rem 0.8rem }

@@ -1,4 +1,11 @@
-.roll { position: relative; height: 7.6rem; overflow: hidden; border: 1px solid var(--line); border-radius: var(--radius); background: #00000038 }
+.roll {
+  position: relative;
+  height: 7.6rem;
+  overflow: hidden;
+  border: 1px solid var(--line);
+  border-radius: var(--radius);
+  background: #00000038;
+}
 .roll > *, .note { position: absolute }
 .coda { inset-block: 0; right: 0; border-left: 1px dashed var(--line); background: #00000030 }
 .now { inset-block: 0; background: #ffffff12; transition: left 0.4s }
@@ -17,7 +24,16 @@
 
 .earned { bottom: 0.2rem; color: var(--seat); font-size: 0.75rem; text-align: center }
 .earned.loss { color: var(--clash) }
-p { inset: 0; display: grid; place-content: center; margin: 0; padding: 1rem; color: var(--dim); font: italic 1rem var(--font-heading); text-align: center }
+p {
+  inset: 0;
+  display: grid;
+  place-content: center;
+  margin: 0;
+  padding: 1rem;
+  color: var(--dim);
+  font: italic 1rem var(--font-heading);
+  text-align: center;
+}
 
 @keyframes ring { from { transform: scaleX(0) } }
 

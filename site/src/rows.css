@@ -14,12 +14,22 @@
 header { text-align: center }
 h2 { margin: 0; color: var(--seat); font-size: 1.1rem }
 .market:not(.active) h2 { color: var(--dim) }
-.score { margin: 0; font: 2.4rem/1.1 var(--font-heading); font-variant-numeric: lining-nums; animation: tally 0.7s ease-out }
+.score {
+  margin: 0;
+  font: 2.4rem/1.1 var(--font-heading);
+  font-variant-numeric: lining-nums;
+  animation: tally 0.7s ease-out;
+}
 
 @keyframes tally { from { scale: 1.5; color: var(--seat) } }
 
 @media (max-width: 760px) {
-  .cards { grid-template-columns: 4.2rem repeat(4, minmax(0, 1fr)); gap: 0.45rem; min-height: calc(var(--card-height) + 0.9rem); padding: 0.45rem }
+  .cards {
+    grid-template-columns: 4.2rem repeat(4, minmax(0, 1fr));
+    gap: 0.45rem;
+    min-height: calc(var(--card-height) + 0.9rem);
+    padding: 0.45rem;
+  }
   h2 { font-size: 0.95rem }
   .score { font-size: 1.8rem }
 }
