@@ -10,17 +10,43 @@ pub type Contest {
   pub readonly moves: List<Move> = [],
   pub readonly game: Game,
 }
+  // Only the deal and the moves are saved or sent, so the game has to be just what they lead to.
+  claim @game == game_after(@setup.seed, @moves)
+  claim are_allowed(@setup.seed, @moves)
 
-pub fn Contest.new(setup: Setup) -> Contest { Contest { setup, game: Game.deal(setup.seed) } }
+spec fn game_after(seed: u32, moves: [Move]) -> Game {
+  move = moves.last() else return Game.deal(seed)
+  var game = game_after(seed, moves[..moves.size - 1])
+  _ = game.make(move)
+  game
+}
+
+spec fn are_allowed(seed: u32, moves: [Move]) -> Bool {
+  every at in 0..moves.size { game_after(seed, moves[..at]).allows(moves[at]) }
+}
+
+pub fn Contest.new(setup: Setup) -> Contest {
+  claim result.setup == setup and result.moves.is_empty()
+
+  Contest { setup, game: Game.deal(setup.seed) }
+}
 
 // Replays a match from its deal. This is none if the rules refuse any of the moves.
 pub fn Contest.replay(setup: Setup, moves: [Move]) -> Contest? {
+  claim (result is not none) == are_allowed(setup.seed, moves)
+  claim if result is some(contest) { contest.setup == setup and contest.moves == moves }
+
   var contest = Contest(setup)
   for move in moves {
     if not contest.make(move) { return none }
   }
 
   contest
+}
+
+// A match that's rebuilt from its deal and its moves is the same match.
+pub proof fn every_match_replays(contest: Contest) {
+  claim Contest.replay(contest.setup, contest.moves) == contest
 }
 
 pub fn Setup.is_person(self, seat: Seat) -> Bool { seat == @host or @opponent is none }
@@ -30,15 +56,22 @@ pub fn Setup.name(self, seat: Seat) -> Str {
   if seat == @host { "You" } else { opponent.title }
 }
 
+spec fn Contest.is_computers_turn(self) -> Bool {
+  @setup.opponent is not none and @game.mover() != @setup.host
+}
+
 // Whether nothing will happen until a person picks a card.
 pub fn Contest.awaits_person(self) -> Bool {
+  claim result == (@game.phase() is :playing | :drafting and not @is_computers_turn())
+
   @setup.is_person(@game.mover()) and @game.phase() is :playing | :drafting
 }
 
 // Makes a person's move. Returns false if it isn't theirs to make.
 pub fn Contest.choose(edit self, move: Move) -> Bool {
   claim result == (old @awaits_person() and old @game.allows(move))
-  claim if not result { identical(self, old self) }
+  claim if result { @moves == old @moves + [move] } else { identical(self, old self) }
+  claim @setup == old @setup
 
   // Nobody can move for the computer.
   claim if result and old @setup.opponent is not none { old @game.mover() == old @setup.host }
@@ -48,11 +81,18 @@ pub fn Contest.choose(edit self, move: Move) -> Bool {
 
 // Makes the move that needs no person, if there is one: the computer's, or the end of a last turn.
 pub fn Contest.carry_on(edit self) {
+  spec is_due = not old @awaits_person() and old @game.phase() != :over
+
   // The computer never picks a card for a person, and never gets stuck.
   claim if old @awaits_person() { identical(self, old self) }
-  claim if not old @awaits_person() and old @game.phase() != :over {
-    @moves.size == old @moves.size + 1
+  claim if is_due { @moves.size == old @moves.size + 1 }
+
+  // The move is the choice of the opponent that was picked, and of no other.
+  claim if is_due and old @setup.opponent is some(picked) {
+    @moves == old @moves + [picked.choose_move(old @game)]
   }
+
+  claim @setup == old @setup
 
   if @awaits_person() or @game.phase() == :over { return }
   _ = @make(@setup.opponent.map(opponent => opponent.choose_move(@game)) else :close)
