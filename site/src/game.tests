@@ -1,4 +1,5 @@
 import ./helpers { card, cards_named }
+import ./model { Cistern }
 
 test "a deal gives each player four cards and turns three face up" (seed: Int) {
   game = Game.deal(seed)
@@ -27,45 +28,14 @@ test "a note clashes on its last turn, and not on the one after" {
   expect outcome_after(cards_named("high B, low D"), card("low C")).points() == 0
 }
 
-// The model keeps a countdown for each pitch, and knows chords by the gaps between their notes.
-const model_chords: List<(List<Int>, Int)> = [
-  ([7, 5], 1),
-  ([5, 2, 5], 3),
-  ([3, 3, 6], 3),
-  ([4, 4, 4], 3),
-  ([4, 3, 5], 4),
-  ([3, 4, 5], 4),
-  ([4, 3, 3, 2], 7),
-  ([3, 4, 3, 2], 7),
-  ([2, 2, 3, 2, 3], 10),
-]
-
-fn model_points(new: Int, countdowns: [Int]) -> Int {
-  var best = 0
-  for (gaps, points) in model_chords {
-    for start in 0..gaps.size {
-      var at = new, is_whole = true
-      for i in 0..gaps.size - 1 {
-        at = (at + gaps[(start + i) % gaps.size]) % 12
-        if countdowns[at] <= 0 { is_whole = false }
-      }
-
-      if is_whole { best = max(best, points) }
-    }
-  }
-
-  best - 2 * [1, 11].count(step => countdowns[(new + step) % 12] > 0)
-}
-
 test "whole matches agree with a plain model" (seed: Int) {
   var game = Game.deal(seed), rng = random.new(seed)
-  var countdowns = [0; 12], scores = [0, 0]
+  var cistern = Cistern {}, scores = [0, 0]
   for turn in 0..24 {
     slot = rng.below(4)
     chosen = game.hand(game.mover())[slot]
-    scores[turn % 2] += model_points(chosen.pitch, countdowns)
-    countdowns[chosen.pitch] = max(countdowns[chosen.pitch], chosen.turns())
-    for edit left in countdowns { left -= 1 }
+    scores[turn % 2] += cistern.points(chosen)
+    cistern = cistern.after(chosen)
 
     expect game.make(:play(slot))
     expect game.make(if turn < 22 { :draft(rng.below(3)) } else { :close })

@@ -26,7 +26,12 @@ pub fn sight_of(game: Game) -> Sight {
   }
 }
 
-pub fn Sight.earns(self, card: Card) -> Int { outcome_after(@played, card).points() }
+pub fn Sight.earns(self, card: Card) -> Int {
+  spec outcome = outcome_after(@played, card)
+  claim result == outcome.gain() - 2 * outcome.clashes.size
+
+  outcome_after(@played, card).points()
+}
 
 // The most that the rival could score straight after this card, or 0 if the match ends with it.
 pub fn Sight.leaves(self, card: Card) -> Int {
@@ -34,6 +39,8 @@ pub fn Sight.leaves(self, card: Card) -> Int {
     (every reply in @rival_hand { outcome_after(@played + [card], reply).points() <= result })
       and (any reply in @rival_hand { outcome_after(@played + [card], reply).points() == result })
   }
+
+  claim if @played.size + 1 >= turn_count { result == 0 }
 
   if @played.size + 1 >= turn_count { return 0 }
   played = @played + [card]
@@ -44,6 +51,8 @@ pub fn Opponent.choose_move(self, game: Game) -> Move {
   require game.phase() != :over
   claim game.allows(result)
   claim if game.phase() == :playing { result == :play(@choose_play(sight_of(game))) }
+  claim if game.phase() == :drafting { result == :draft(@choose_draft(sight_of(game))) }
+  claim terminates
 
   match game.phase() {
     :playing => :play(@choose_play(sight_of(game)))
@@ -59,6 +68,19 @@ pub fn Opponent.choose_play(self, sight: Sight) -> Int {
   claim if self == :echo {
     every card in sight.hand {
       sight.earns(chosen) - sight.leaves(chosen) >= sight.earns(card) - sight.leaves(card)
+    }
+  }
+
+  claim if self == :drip {
+    every card in sight.hand {
+      2 * sight.earns(chosen) - sight.leaves(chosen) >= 2 * sight.earns(card) - sight.leaves(card)
+    }
+  }
+
+  // The page says "four turns", so the number is written out here.
+  claim if self == :undertow {
+    every slot in 0..sight.hand.size {
+      sight.lead_by_play(result, 4) >= sight.lead_by_play(slot, 4)
     }
   }
 
@@ -78,7 +100,14 @@ pub fn Opponent.choose_play(self, sight: Sight) -> Int {
 
 fn Opponent.choose_draft(self, sight: Sight) -> Int {
   require not sight.market.is_empty()
+  spec turns = if self == :undertow { 4 } else { 2 }
   claim 0 <= result < sight.market.size
+  claim if self == :drip { result == 0 }
+  claim if self != :drip {
+    every slot in 0..sight.market.size {
+      sight.lead_by_draft(result, turns) >= sight.lead_by_draft(slot, turns)
+    }
+  }
 
   depth = match self {
     :drip => 0
@@ -93,6 +122,7 @@ fn Opponent.choose_draft(self, sight: Sight) -> Int {
 fn position_of_best(worths: [Int]) -> Int {
   require not worths.is_empty()
   claim 0 <= result < worths.size and every worth in worths { worths[result] >= worth }
+  claim every earlier in 0..result { worths[earlier] < worths[result] }
 
   var best = 0
   for at, worth in worths {
@@ -105,11 +135,17 @@ fn position_of_best(worths: [Int]) -> Int {
 // How far the player to move can get ahead in the next `depth` turns, if both play their best. A
 // card that's drafted in this search isn't replaced, since nobody knows what would be turned up.
 fn Sight.best_lead(self, depth: Int) -> Int {
+  require depth >= 0
+  decreases (depth, 1)
+
   if depth == 0 or @played.size == turn_count { return 0 }
   List.filled_by(@hand.size, slot => @lead_by_play(slot, depth)).max() else 0
 }
 
 fn Sight.lead_by_play(self, slot: Int, depth: Int) -> Int {
+  require 0 <= slot < @hand.size and depth > 0
+  decreases (depth, 0)
+
   var next = copy self
   next.played.push(next.hand.remove(slot))
   earned = @earns(@hand[slot])
@@ -121,6 +157,9 @@ fn Sight.lead_by_play(self, slot: Int, depth: Int) -> Int {
 }
 
 fn Sight.lead_by_draft(self, slot: Int, depth: Int) -> Int {
+  require 0 <= slot < @market.size and depth >= 0
+  decreases (depth, 2)
+
   var next = copy self
   next.hand.push(next.market.remove(slot))
   return -next.across().best_lead(depth)
