@@ -27,6 +27,11 @@ pub fn Card.height(self) -> Int { @register.octave * 12 + @pitch }
 // The number that's printed on the card. It drops by one with each half octave.
 pub fn Card.turns(self) -> Int {
   claim shortest_ring <= result <= longest_ring
+  claim result == match @register {
+    :low => if @pitch < 6 { 7 } else { 6 }
+    :middle => if @pitch < 6 { 5 } else { 4 }
+    :high => if @pitch < 6 { 3 } else { 2 }
+  }
 
   longest_ring - @height() / 6
 }

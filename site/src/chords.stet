@@ -21,7 +21,12 @@ pub data Chord { shape: Shape, root: Pitch }
 // What one note did. `clashes` has the ringing pitches that are next to it on the dial.
 pub data Outcome { chord: Chord?, clashes: List<Pitch> }
 
-pub fn Chord.pitches(self) -> List<Pitch> { @shape.steps.map(steps => step_from(@root, steps)) }
+pub fn Chord.pitches(self) -> List<Pitch> {
+  claim result.size == @shape.steps.size
+  claim every i in 0..result.size { result[i] == (@root + @shape.steps[i]) % 12 }
+
+  @shape.steps.map(steps => step_from(@root, steps))
+}
 
 // Whether the new note is one corner of this chord, and all the others are ringing.
 fn Chord.is_completed_by(self, new: Pitch, ringing: [Pitch]) -> Bool {
@@ -94,6 +99,16 @@ pub fn Outcome.points(self) -> Int {
 // Nobody is charged for building a shape that the page shows, since no chord clashes with itself.
 pub proof fn no_chord_has_neighbors(chord: Chord, pitch: Pitch) {
   claim not (chord.pitches().has(pitch) and chord.pitches().has(step_from(pitch, 1)))
+}
+
+// A chord of more notes is always worth more, so nobody loses by completing the larger shape.
+pub proof fn larger_chords_are_worth_more(smaller: Shape, larger: Shape) {
+  claim if smaller.steps.size < larger.steps.size { 0 < smaller.points < larger.points }
+}
+
+// However many cards are ringing, a note scores one chord at most, and clashes twice at most.
+pub proof fn a_note_scores_within_limits(new: Pitch, ringing: [Pitch]) {
+  claim -4 <= outcome_of(new, ringing).points() <= 10
 }
 
 // A note can't win or lose anything by itself.

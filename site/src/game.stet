@@ -25,6 +25,8 @@ pub fn seat_on(turn: Size) -> Seat {
 }
 
 pub fn Seat.other(self) -> Seat {
+  claim result != self
+
   if self == :first { :second } else { :first }
 }
 
@@ -42,7 +44,9 @@ pub fn outcome_after(played: [Card], card: Card) -> Outcome {
       and every pitch in chord.pitches() { pitch == card.pitch or is_ringing(played, pitch) }
   }
 
-  claim every pitch in result.clashes { is_ringing(played, pitch) }
+  claim every pitch in result.clashes {
+    is_ringing(played, pitch) and (pitch - card.pitch).abs() is 1 | 11
+  }
 
   // Every note that still counts is taken into account.
   claim every other: Chord {
@@ -54,7 +58,7 @@ pub fn outcome_after(played: [Card], card: Card) -> Outcome {
 
   claim every pitch: Pitch {
     if is_ringing(played, pitch) and (pitch - card.pitch).abs() is 1 | 11 {
-      result.clashes.has(pitch)
+      result.clashes.count(it => it == pitch) == 1
     }
   }
 
@@ -78,11 +82,15 @@ pub type Game {
   // There are always three cards to draft from, and enough in the deck to replace them.
   claim @market.size == market_size and @deck.size + @turn >= draft_count
   claim @turn <= @played.size <= min(@turn + 1, turn_count) and @outcomes.size == @played.size
+  // Each result is what its own note earned, among the notes that were played before it.
+  claim every at in 0..@played.size { @outcomes[at] == outcome_after(@played[..at], @played[at]) }
   // A hand is full unless its player has a card to replace, or has had their last turn.
   claim @first_hand.size == hand_size - (@played.size + 1) / 2 + (min(@turn, draft_count) + 1) / 2
   claim @second_hand.size == hand_size - @played.size / 2 + min(@turn, draft_count) / 2
 
 pub fn Game.deal(seed: Int) -> Game {
+  claim result.turn == 0 and result.played.is_empty()
+
   var cards = full_deck(), rng = random.new(seed)
   rng.shuffle(edit cards)
   Game {
@@ -93,7 +101,11 @@ pub fn Game.deal(seed: Int) -> Game {
   }
 }
 
-pub fn Game.mover(self) -> Seat { seat_on(@turn) }
+pub fn Game.mover(self) -> Seat {
+  claim (result == :first) == (@turn % 2 == 0)
+
+  seat_on(@turn)
+}
 
 pub fn Game.hand(self, seat: Seat) -> [Card] {
   if seat == :first { @first_hand } else { @second_hand }
@@ -118,7 +130,12 @@ pub fn total(outcomes: [Outcome], seat: Seat) -> Int {
   points
 }
 
-pub fn Game.score(self, seat: Seat) -> Int { total(@outcomes, seat) }
+pub fn Game.score(self, seat: Seat) -> Int {
+  claim result == range_list(0, @played.size)
+    .sum(turn => if (turn % 2 == 0) == (seat == :first) { @outcomes[turn].points() } else { 0 })
+
+  total(@outcomes, seat)
+}
 
 // This is none when the scores are level.
 pub fn Game.leader(self) -> Seat? {
@@ -129,6 +146,17 @@ pub fn Game.leader(self) -> Seat? {
 }
 
 pub fn Game.allows(self, move: Move) -> Bool {
+  // Any card of a full hand can be played, once in each of 24 turns. All but the last two turns
+  // then have a draft, and after the last turn nothing can be done.
+  spec has_played = @played.size > @turn
+  claim result == match move {
+    :play(slot) => @turn < 24 and not has_played and 0 <= slot < 4
+    :draft(slot) => @turn < 22 and has_played and 0 <= slot < 3
+    :close => @turn >= 22 and has_played
+  }
+
+  claim if result and move is :play(_) { @hand(@mover()).size == 4 }
+
   match move {
     :play(slot) => @phase() == :playing and 0 <= slot < hand_size
     :draft(slot) => @phase() == :drafting and 0 <= slot < market_size
@@ -155,8 +183,15 @@ pub fn Game.make(edit self, move: Move) -> Bool {
     @played == before.played and @outcomes == before.outcomes and @turn == before.turn + 1
   }
 
+  claim if result and move is :play(slot) { @hand(mover) == before.hand(mover).without(slot) }
+
+  // Only a draft changes the face-up cards, and it replaces just the one that's taken.
   claim if result and move is :draft(slot) {
     @hand(mover) == before.hand(mover) + [before.market[slot]]
+      and @market == before.market.with_item_at(slot, before.deck[0])
+      and @deck == before.deck[1..]
+  } else {
+    @market == before.market and @deck == before.deck
   }
 
   if not @allows(move) { return false }

@@ -7,6 +7,14 @@ test "a deal gives each player four cards and turns three face up" (seed: Int) {
   expect game.phase() == :playing and game.mover() == :first
 }
 
+test "deals differ, and any card can turn up in either hand or face up" {
+  games = List.filled_by(200, seed => Game.deal(seed))
+  expect Set.of(games.map(game => game.deck)).size == 200
+  expect Set.of(games.flat_map(game => game.first_hand)).size == 36
+  expect Set.of(games.flat_map(game => game.second_hand)).size == 36
+  expect Set.of(games.flat_map(game => game.market)).size == 36
+}
+
 test "a turn is one play and then one draft" {
   var game = Game.deal(1)
   wanted = game.market[2]
