@@ -1,6 +1,12 @@
-import test_tabs { css, open_tab, wait }
+import random
+import test_tabs { BrowserTab, css, open_tab, wait }
 
-import ./page_helpers { Listener, between_friends, face, open_match, play, scores, take_turn }
+import ./cards { Card }
+import ./game { Game, Move }
+import ./model { Cistern, printed_turns }
+import ./page_helpers {
+  Listener, between_friends, dial_on, face, open_match, play, read_dial, scores, take_turn,
+}
 import ./speaker { Speaker }
 
 with test_tabs, Speaker = Listener {}
@@ -82,4 +88,66 @@ test "the computer waits while the first screen is open, and a new match swaps t
 test "a damaged save opens the first screen" {
   tab = open_match("echo-second-10-00")
   expect tab.is_visible("Begin")
+}
+
+fn figure(points: Int, plus: Str = "") -> Text {
+  if points < 0 { "−{-points}" } else if points > 0 { "{plus}{points}" } else { "0" }
+}
+
+// Each card in a row has to be in its place, with its printed turns and this hint.
+fn expect_row(tab: BrowserTab, row: Str, cards: [Card], verb: Str, points: fn(Card) -> Int) {
+  expect tab.count(css("{row} .face")) == cards.size
+  for slot, card in cards {
+    expect tab.attribute(css("{row} .face:nth-of-type({slot + 1})"), "aria-label")
+      == "{card.name()}, {printed_turns(card)} turns, {verb} {figure(points(card), plus: "+")}"
+  }
+}
+
+// Only the cards come from the real rules here. The largest seed also shows that the page deals as
+// the tests do.
+test "all through a match, the dial, the hints and the scores are those of a plain model" {
+  set_time_limit(120s)
+  seed = each(23, 999_999_999, 4_294_967_295)
+  tab = open_match("friend-first-{seed}-")
+  var game = Game.deal(seed), rng = random.new(seed)
+  var cistern = Cistern {}, totals = [0, 0], earned = List<Text>()
+  for turn in 0..24 {
+    mover = game.mover()
+    expect tab.is_visible("Turn {turn + 1} of 24") and read_dial(tab) == dial_on(game.played, turn)
+    expect_row(tab, "#hand-{mover.name}", game.hand(mover), "scores", it => cistern.points(it))
+
+    slot = rng.below(4)
+    card = copy game.hand(mover)[slot]
+    tab.click(css(face(card.name())))
+    expect read_dial(tab) == dial_on(game.played, turn)
+    next = cistern.after(card)
+    if turn < 23 {
+      rival = mover.other()
+      expect_row(tab, "#hand-{rival.name}", game.hand(rival), "scores", it => next.points(it))
+    } else {
+      expect tab.count(css("#hand-first .hint")) == 0
+    }
+
+    tab.click(css(face(card.name())))
+    expect game.make(:play(slot))
+    totals[turn % 2] += cistern.points(card)
+    earned.push(figure(cistern.points(card), plus: "+"))
+    cistern = next
+    expect read_dial(tab) == dial_on(game.played, turn)
+    expect scores(tab) == totals.map(total => figure(total)) and tab.texts(css(".earned")) == earned
+    expect tab.count(css(".note.counting")) == tab.count(css(".counter"))
+
+    if turn < 22 {
+      later = cistern.faded()
+      expect_row(tab, "#market", game.market, "may score", it => later.points(it))
+      pick = rng.below(3)
+      tab.click(css(face(game.market[pick].name())))
+      expect game.make(:draft(pick))
+    } else {
+      wait(3s)
+      expect game.make(:close)
+    }
+  }
+
+  expect tab.texts(css(".result .score")) == totals.map(total => figure(total))
 }

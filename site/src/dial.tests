@@ -1,5 +1,7 @@
 import test_tabs { css, open_tab, wait }
 
+import ./page_helpers { open_match }
+
 with test_tabs
 
 // The first screen's phrase is low C, low G, high E, middle A, middle D, high F and middle B flat.
@@ -29,4 +31,18 @@ test "a note leaves the dial after its last turn, and a clash is marked" {
 
   // It's marked midway between A, at nine o'clock, and B flat, at ten.
   expect tab.attribute(css(".cost"), "transform") == "translate(-201,-54)"
+}
+
+// Low E, middle E and high E have been played, in that order.
+test "each card of one pitch has its own counter and ripples, side by side" {
+  tab = open_match("friend-first-23-2a3a2")
+  expect tab.texts(css(".place.lit, .counter")) == ["E", "5", "4", "3"]
+  expect tab.texts(css(".counter.seat-second")) == ["4"] and tab.count(css(".ripples")) == 3
+
+  // E is at four o'clock. A counter is 30 across, and these are 32 apart.
+  expect ["5", "4", "3"].map(
+    left => tab.attribute(css(".counter", text: left), "transform") else ""
+  ) == ["translate(206,82)", "translate(192,111)", "translate(174,138)"]
+  expect tab.attribute(css(".dial"), "aria-label")
+    == "The dial. Ringing: low E for 5 turns, middle E for 4 turns, high E for 3 turns."
 }

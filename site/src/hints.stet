@@ -6,6 +6,11 @@ import ./game { Game, outcome_after, turn_count }
 
 // The different chords that the player to move could finish.
 pub fn chords_in_reach(game: Game) -> List<Chord> {
+  claim every chord: Chord {
+    result.has(chord)
+      == any card in game.hand(game.mover()) { outcome_after(game.played, card).chord == chord }
+  }
+
   var chords = List<Chord>()
   for card in game.hand(game.mover()) {
     chord = outcome_after(game.played, card).chord else continue

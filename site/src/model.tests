@@ -37,8 +37,10 @@ pub fn Cistern.after_all(played: [Card]) -> Cistern {
 pub fn Cistern.after(self, card: Card) -> Cistern {
   var countdowns = copy @countdowns
   countdowns[card.pitch] = max(countdowns[card.pitch], printed_turns(card))
-  Cistern { countdowns: countdowns.map(left => left - 1) }
+  Cistern { countdowns }.faded()
 }
+
+pub fn Cistern.faded(self) -> Cistern { Cistern { countdowns: @countdowns.map(left => left - 1) } }
 
 pub fn Cistern.points(self, card: Card) -> Int {
   var best = 0

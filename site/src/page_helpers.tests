@@ -1,6 +1,8 @@
 import json
 import test_tabs { BrowserTab, css, open_tab }
 
+import ./cards { Card, pitch_name }
+import ./model { printed_turns }
 import ./music { Tone, Voice }
 import ./speaker { Speaker }
 
@@ -36,6 +38,26 @@ pub fn take_turn(tab: BrowserTab, played: Str, drafted: Str) {
 
 pub fn scores(tab: BrowserTab) -> List<Text> {
   tab.texts(css("#hand-first .score")) + tab.texts(css("#hand-second .score"))
+}
+
+// The lit pitches, clockwise from C, each followed by the numbers on its counters.
+pub fn read_dial(tab: BrowserTab) -> List<Text> { tab.texts(css(".place.lit, .counter")) }
+
+// What `read_dial` should give on this turn.
+pub fn dial_on(played: [Card], turn: Int) -> List<Text> {
+  var texts = List<Text>()
+  for pitch in 0..12 {
+    var counters = List<Text>()
+    for start, card in played {
+      left = start + printed_turns(card) - turn
+      if card.pitch == pitch and start <= turn and left > 0 { counters.push("{left}") }
+    }
+
+    if not counters.is_empty() { texts.push(pitch_name(pitch)) }
+    texts.append(counters)
+  }
+
+  texts
 }
 
 pub data Listener {}

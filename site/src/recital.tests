@@ -1,6 +1,9 @@
 import test_tabs { BrowserTab, css, open_tab, wait }
 
-import ./page_helpers { Listener, all_but_the_last_turn, finished, heard, open_match, play, scores }
+import ./notation
+import ./page_helpers {
+  Listener, all_but_the_last_turn, dial_on, finished, heard, open_match, play, read_dial, scores,
+}
 import ./speaker { Speaker }
 
 with test_tabs, Speaker = Listener {}
@@ -44,6 +47,24 @@ test "the playback strikes all 24 notes in order, lets them fade, and stops" {
   expect tab.is_visible("The last notes fade.") and tab.texts(css(".place.lit")) == ["D", "F♯", "B"]
   wait(3 * 2400ms)
   expect tab.is_visible("Hear the piece") and heard(:strike).size == 24
+}
+
+test "in each bar of the playback, the dial and the hums have just the notes that count" {
+  played = notation.read("echo-first-{finished}")?.game.played else panic("it wasn't read")
+  tab = open_match("echo-first-{finished}")
+  tab.click("Hear the piece")
+  wait(100ms)
+  var hums = List<Int>()
+  for bar in 0..26 {
+    for start, card in played {
+      if start <= bar < start + card.turns() { hums.push(card.height()) }
+    }
+
+    expect read_dial(tab) == dial_on(played, bar) and heard(:hum) == hums
+    wait(2400ms)
+  }
+
+  expect tab.is_visible("Hear the piece") and heard(:hum) == hums
 }
 
 test "a pause is silent, and the piece resumes from the bar that's been picked" {
