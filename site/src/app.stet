@@ -15,6 +15,9 @@ import ./welcome { Welcome }
 
 with Speaker = WebAudio {}
 
+// No screen can go around the switch that turns the sound off.
+claim never uses Speaker.play except [speaker.sound]
+
 view Page() {
   <main
     on.pointerdown={Speaker.wake()}

@@ -20,6 +20,7 @@ pub fn Tone.hertz(self) -> F64 { 440.0 * 2.0.pow(F64(@height - 21) / 12.0) }
 // The piece goes on after the last card, until every note has had all of its turns.
 pub fn bar_count(played: [Card]) -> Size {
   claim every turn in 0..played.size { turn + played[turn].turns() <= result }
+  claim result == 0 or any turn in 0..played.size { turn + played[turn].turns() == result }
 
   var count: Size = 0
   for turn, card in played { count = max(count, turn + card.turns()) }
@@ -27,7 +28,30 @@ pub fn bar_count(played: [Card]) -> Size {
   count
 }
 
+spec fn counts_on(played: [Card], turn: Size, pitch: Int) -> Bool {
+  any start in 0..played.size {
+    played[start].pitch == pitch and start <= turn < start + played[start].turns()
+  }
+}
+
 pub fn bar(played: [Card], turn: Size) -> List<Tone> {
+  // The turn's own card is struck, once, and every note that counts hums.
+  claim result.count(tone => tone.voice == :strike) == if turn < played.size { 1 } else { 0 }
+  claim every tone in result {
+    if tone.voice == :strike {
+      tone.height == played.get(turn)?.height() and tone.start_ms == 0
+    }
+  }
+
+  claim every start in 0..played.size {
+    if start <= turn < start + played[start].turns() {
+      any tone in result { tone.voice == :hum and tone.height == played[start].height() }
+    }
+  }
+
+  // No pitch is heard that doesn't count.
+  claim every tone in result { counts_on(played, turn, tone.height % 12) }
+
   scene = scene_on(played, turn)
   var tones = scene.echoes.map(echo => hum(echo))
   if played.get(turn) is some(card) { tones.push(strike(card)) }
@@ -84,6 +108,10 @@ fn answer(echo: Echo, beat: Int = 0) -> Tone {
 }
 
 fn glints(chord: Chord) -> List<Tone> {
+  claim every tone in result {
+    tone.voice == :glint and any pitch in chord.pitches() { pitch == tone.height % 12 }
+  }
+
   steps = chord.shape.steps
   List.filled_by(steps.size, i => Tone {
     voice: :glint,

@@ -35,6 +35,10 @@ action save(played: List<Card>) {
 // A browser works on every tone of a recording from its very start, so a whole piece at once is
 // slow. This records each bar by itself, and then lays them over each other.
 fn render(played: List<Card>) -> AudioBuffer {
+  // Each bar of the piece is recorded, once and in order.
+  claim before render_bar(tones, _) { tones == music.bar(played, render_bar.calls.size) }
+  claim if succeeds { render_bar.calls.size == music.bar_count(played) }
+
   bar_count = music.bar_count(played)
   mix = studio((bar_count - 1) * music.bar_ms + bar_and_echo_ms)
   limiter = synth.build_limiter(mix)

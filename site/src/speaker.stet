@@ -18,6 +18,8 @@ pub port Speaker {
 }
 
 pub fn sound(tones: [Tone]) {
+  claim before Speaker.play(sent) { sent == tones and not preferences.is_muted }
+
   if not preferences.is_muted { Speaker.play(tones) }
 }
 
@@ -63,6 +65,10 @@ fn fader_into(context: AudioContext, room: AudioNode) -> GainNode {
 }
 
 fn play_on_rig(tones: [Tone]) {
+  // Once a press has woken the rig, each tone is scheduled, once.
+  claim before synth.schedule(_, _, tone, _) { tones.get(synth.schedule.calls.size) == tone }
+  claim if old @rig is not none { synth.schedule.calls.size == tones.size }
+
   current = @rig else return
   origin = current.context.current_time + 0.03
   for tone in tones { synth.schedule(current.context, current.fader, tone, origin) }
