@@ -1,0 +1,65 @@
+// live_sound.py adds this to the page. It listens in on whatever is connected to the loudspeaker,
+// and notes the peak and the loudest card's pitch of each moment, which is about a sixth of a second.
+window.ear = (() => {
+  const samplesInMoment = 8192;
+  const moments = [];
+  let sampleRate = 48000;
+
+  // This runs on the audio thread, so it misses nothing when the page is busy.
+  const recorder = `registerProcessor("ear", class extends AudioWorkletProcessor {
+    samples = [];
+    process([channels]) {
+      for (let i = 0; i < 128; i++) this.samples.push(channels[0]?.[i] ?? 0);
+      if (this.samples.length == ${samplesInMoment}) this.port.postMessage(this.samples.splice(0));
+      return true;
+    }
+  })`;
+
+  function amplitudeOf(height, samples) {
+    const step = 2 * Math.PI * 130.81 * 2 ** (height / 12) / sampleRate;
+    let across = 0, along = 0;
+    samples.forEach((sample, i) => {
+      across += sample * Math.sin(step * i);
+      along += sample * Math.cos(step * i);
+    });
+    return 2 * Math.hypot(across, along) / samples.length;
+  }
+
+  function note(samples) {
+    const amplitudes = Array.from({ length: 36 }, (_, height) => amplitudeOf(height, samples));
+    const amplitude = Math.max(...amplitudes);
+    const peak = Math.max(...samples.map(Math.abs));
+    moments.push({ height: amplitudes.indexOf(amplitude), amplitude, peak });
+  }
+
+  const connect = AudioNode.prototype.connect;
+  AudioNode.prototype.connect = function (target, ...rest) {
+    if (target instanceof AudioDestinationNode) {
+      const { context } = this;
+      sampleRate = context.sampleRate;
+      const address = URL.createObjectURL(new Blob([recorder], { type: "text/javascript" }));
+      context.audioWorklet.addModule(address).then(() => {
+        const mono = { channelCount: 1, channelCountMode: "explicit", numberOfOutputs: 0 };
+        const tap = new AudioWorkletNode(context, "ear", mono);
+        tap.port.onmessage = event => note(event.data);
+        connect.call(this, tap);
+      });
+    }
+    return connect.call(this, target, ...rest);
+  };
+
+  return {
+    moments,
+    seconds: () => moments.length * samplesInMoment / sampleRate,
+    peakAt: seconds => moments[Math.floor(seconds * sampleRate / samplesInMoment)].peak,
+
+    // Whether each of these pitches has been the loudest, in this order, and at least this loud.
+    has(heights, amplitude) {
+      let found = 0;
+      for (const moment of moments) {
+        if (moment.height === heights[found] && moment.amplitude >= amplitude) found += 1;
+      }
+      return found == heights.length;
+    },
+  };
+})();
