@@ -5,7 +5,8 @@ import ./cards { Card }
 import ./game { Game, Move }
 import ./model { Cistern, printed_turns }
 import ./page_helpers {
-  Listener, between_friends, dial_on, face, open_match, play, read_dial, scores, take_turn,
+  Listener, between_friends, dial_on, face, open_match, play, read_dial, saved_match, scores,
+  take_turn,
 }
 import ./speaker { Speaker }
 
@@ -83,6 +84,30 @@ test "the computer waits while the first screen is open, and a new match swaps t
   tab.click("Begin a new match")
   wait(1m)
   expect tab.is_visible("Turn 1 of 24") and tab.count(css("#hand-first .face:enabled")) == 4
+}
+
+test "a new match is with whoever was picked, and the lead keeps alternating" {
+  tab = open_tab("/")
+  var setups = List<(Text, Text)>()
+  for choice in ["A friend", "Undertow", "Drip", "A friend"] {
+    tab.click(choice)
+    tab.click(css(".welcome .primary"))
+    tab.reload()
+    setups.push((tab.texts(css("#hand-first h2"))[0], tab.texts(css("#hand-second h2"))[0]))
+    tab.click("New match")
+    expect tab.is_checked(choice)
+  }
+
+  expect setups == [("Azure", "Amber"), ("You", "Undertow"), ("Drip", "You"), ("Amber", "Azure")]
+}
+
+test "the computer's play and its draft are each saved as they're made" {
+  tab = open_match("echo-second-10-")
+  wait(1500ms)
+  expect saved_match(tab).moves.size == 1
+  tab.reload()
+  wait(1m)
+  expect saved_match(tab).moves.size == 2 and tab.is_visible("Turn 2 of 24")
 }
 
 test "a damaged save opens the first screen" {

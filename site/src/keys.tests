@@ -1,6 +1,7 @@
 import test_tabs { css, open_tab, wait }
 
-import ./page_helpers { Listener, between_friends, open_match, scores }
+import ./notation
+import ./page_helpers { Listener, between_friends, open_match, saved_match, scores }
 import ./speaker { Speaker }
 
 with test_tabs, Speaker = Listener {}
@@ -13,6 +14,15 @@ test "a turn can be taken with the keys" {
   tab.press("s")
   expect tab.texts(css("#hand-first .face svg")) == ["B", "A♭", "G", "A♭"]
   expect tab.texts(css("#hand-first .register")) == ["low", "middle", "high", "low"]
+}
+
+test "each key picks the card in its own place" {
+  (play, draft, moves) =
+    each(("1", "d", "0c"), ("2", "s", "1b"), ("3", "a", "2a"), ("4", "d", "3c"))
+  tab = open_match(between_friends)
+  for key in [play, play, draft] { tab.press(key) }
+
+  expect notation.write(saved_match(tab)) == between_friends + moves
 }
 
 test "Escape puts a card down, so that its key only lifts it again" {

@@ -2,8 +2,10 @@ import json
 import test_tabs { BrowserTab, css, open_tab }
 
 import ./cards { Card, pitch_name }
+import ./contest { Contest }
 import ./model { printed_turns }
 import ./music { Tone, Voice }
+import ./notation
 import ./speaker { Speaker }
 
 // In this deal, the first hand is low F, low C, low B and middle A flat. The second is high C,
@@ -21,6 +23,12 @@ pub fn open_match(notation: Str) -> BrowserTab {
   tab.store(:local, "match", json.quote(notation))
   tab.reload()
   tab
+}
+
+// The match that the browser has kept.
+pub fn saved_match(tab: BrowserTab) -> Contest {
+  quoted = tab.stored(:local, "match") else panic("nothing was saved")
+  notation.read(quoted.replace("\"", "")) else panic("what was saved can't be read")
 }
 
 // The selector of the card with this name, wherever it is.

@@ -1,8 +1,11 @@
 import test_tabs { BrowserTab, css, open_tab, wait }
 
+import ./game { Game }
 import ./notation
+import ./opponent { Opponent }
 import ./page_helpers {
-  Listener, all_but_the_last_turn, dial_on, finished, heard, open_match, play, read_dial, scores,
+  Listener, all_but_the_last_turn, dial_on, finished, heard, open_match, play, read_dial,
+  saved_match, scores,
 }
 import ./speaker { Speaker }
 
@@ -109,7 +112,9 @@ test "playing again stops the piece, and swaps the lead" {
 test "a whole match can be played against each opponent" {
   set_time_limit(180s)
   tab = open_tab("/")
-  tab.click(each("Drip", "Echo", "Undertow"))
+  (name, picked) =
+    each(("Drip", Opponent.drip), ("Echo", Opponent.echo), ("Undertow", Opponent.undertow))
+  tab.click(name)
   tab.click("Begin")
   for turn in 0..12 {
     wait(4s)
@@ -119,4 +124,17 @@ test "a whole match can be played against each opponent" {
 
   wait(3s)
   expect tab.count(css(".note")) == 24 and tab.is_visible("Play again")
+
+  // The computer led, and each of its plays and drafts was that opponent's choice.
+  ended = saved_match(tab)
+  expect ended.moves.size == 48 and tab.texts(css(".result dt")) == ["You", name]
+  var game = Game.deal(ended.setup.seed)
+  for move in ended.moves {
+    if game.mover() == :first { expect move == picked.choose_move(game) }
+    expect game.make(move)
+  }
+
+  tab.click("Play again")
+  next = saved_match(tab)
+  expect next.setup.opponent == picked and next.setup.seed != ended.setup.seed
 }

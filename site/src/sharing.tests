@@ -1,6 +1,6 @@
 import test_tabs { css, open_tab, wait }
 
-import ./page_helpers { Listener, finished, heard, open_match }
+import ./page_helpers { Listener, between_friends, finished, heard, open_match, saved_match }
 import ./speaker { Speaker }
 
 with test_tabs, Speaker = Listener {}
@@ -27,6 +27,21 @@ test "the visitor's own match waits behind a link" {
   tab.click("Make your own")
   tab.click("Back to my match")
   expect tab.is_visible("Turn 1 of 24") and heard(:strike).is_empty()
+}
+
+test "nothing that's done on a link's screen changes the visitor's own match" {
+  tab = open_match(between_friends + each("0c3b", "0c3b0"))
+  own = saved_match(tab)
+  tab.visit("/#piece-echo-second-{finished}")
+  expect tab.texts(css(".result dt")) == ["Amber", "Azure"]
+  for key in ["1", "1", "a"] { tab.press(key) }
+
+  tab.click("Hear the piece")
+  wait(10s)
+  tab.click("Make your own")
+  expect saved_match(tab) == own
+  tab.click("Back to my match")
+  expect tab.count(css(".note")) == own.game.played.size and tab.is_visible("Turn 3 of 24")
 }
 
 test "a link that's been cut short says so" {

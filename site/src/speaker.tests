@@ -1,6 +1,8 @@
 import test_tabs { css, wait }
 
-import ./page_helpers { Listener, between_friends, face, heard, open_match, play, take_turn }
+import ./page_helpers {
+  Listener, between_friends, face, finished, heard, open_match, play, take_turn,
+}
 
 test "a card is heard softly when it's lifted, and struck once when it's played"
     with test_tabs, Speaker = Listener {} {
@@ -27,6 +29,37 @@ test "turning the sound off silences what's ringing, and what comes after"
   tab.click("Sound")
   play(tab, "middle A")
   expect heard(:strike) == [21]
+}
+
+test "the sound stays off after a reload, and in the playback"
+    with test_tabs, Speaker = Listener {} {
+  tab = open_match("echo-first-{finished}")
+  tab.click("Sound")
+  tab.reload()
+  tab.click("Hear the piece")
+  wait(3s)
+  expect Speaker.play.calls.is_empty()
+  tab.press("m")
+  wait(2400ms)
+  expect heard(:strike) == [5]
+}
+
+test "whatever stops the playback or moves it also fades what's ringing"
+    with test_tabs, Speaker = Listener {} {
+  tab = open_match("echo-first-{finished}")
+  tab.click("Hear the piece")
+  wait(1s)
+  before = Speaker.hush.calls.size
+  control = each("Pause", "Position", "Play again", "New match")
+  if control == "Position" { tab.type(control, "9") } else { tab.click(control) }
+  expect Speaker.hush.calls.size == before + 1
+}
+
+test "a first key wakes the sound, as a first press does" with test_tabs, Speaker = Listener {} {
+  tab = open_match(between_friends)
+  expect Speaker.wake.calls.is_empty()
+  tab.press("1")
+  expect Speaker.wake.calls.size == 1 and heard(:answer) == [5]
 }
 
 test "the real instrument plays, hushes and plays again without an error" with test_tabs {
