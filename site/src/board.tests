@@ -50,6 +50,15 @@ test "pointing at a card previews it until the pointer leaves" {
   expect tab.count(css(".caption")) == 0
 }
 
+test "pointing at another card previews that one, but the lifted one is what's played" {
+  tab = open_match(between_friends + "0c3b")
+  tab.click(css(face("low C")))
+  tab.hover(css(face("middle A♭")))
+  expect tab.texts(css(".caption .name")) == ["Clash −2"]
+  tab.click("Play it")
+  expect scores(tab) == ["4", "0"]
+}
+
 test "only the cards that may be picked now can be pressed" {
   tab = open_match(between_friends)
   expect tab.count(css("#hand-first .face:enabled")) == 4 and tab.count(css(".face:enabled")) == 4

@@ -13,6 +13,11 @@ test "the dial draws a chord through its notes, and counts each note down" {
   expect tab.texts(css(".caption text")) == ["Bright +4", "C major"]
   expect tab.attribute(css(".chord"), "points") == "0,-178 154,89 -89,154"
   expect tab.count(css(".crack")) == 0
+
+  // The chord's corners are on its notes, and the new one is marked.
+  expect ["C", "E", "G"].map(name => tab.attribute(css(".place", text: name), "transform") else "")
+    == ["translate(0,-178)", "translate(154,89)", "translate(-89,154)"]
+  expect tab.texts(css(".place.newest")) == ["E"]
 }
 
 test "a note leaves the dial after its last turn, and a clash is marked" {
@@ -20,6 +25,7 @@ test "a note leaves the dial after its last turn, and a clash is marked" {
   wait(2 * 2600ms + 100ms)
   expect tab.texts(css(".place.lit")) == ["C", "D", "E", "G", "A"]
   expect tab.texts(css(".counter")) == ["3", "5", "1", "3", "3"]
+  expect tab.texts(css(".counter.last")) == ["1"]
 
   // The E has just stopped counting, so the F doesn't clash with it.
   wait(2600ms)

@@ -45,3 +45,17 @@ test "hints can be turned off, and stay off" {
   tab.click("Hints")
   expect tab.count(css(".hint, .in-reach")) == 3
 }
+
+test "with hints off, there are none for the answers or for the draft" {
+  tab = open_match(between_friends + "0c3b")
+  tab.click("Hints")
+  tab.click(css(face("low C")))
+  expect tab.count(css(".hint")) == 0
+  tab.click("Play it")
+  expect tab.count(css(".hint")) == 0 and tab.count(css("#market .face:enabled")) == 3
+}
+
+test "there are no hints on the computer's turn" {
+  tab = open_match("echo-second-10-0c3b")
+  expect tab.is_visible("Echo is listening…") and tab.count(css(".hint, .in-reach")) == 0
+}

@@ -52,6 +52,10 @@ test "the rules open from the first screen, and Escape closes them" {
   tab = open_tab("/")
   tab.click("How to play")
   expect tab.count(css("dialog ol li")) == 6
+  for figure in ["from 7 for the lowest to 2 for the highest", "costs 2 points", "After 24 turns"] {
+    expect tab.has_text(css("dialog ol"), figure)
+  }
+
   tab.press("escape")
   expect tab.count(css("dialog")) == 0
 }

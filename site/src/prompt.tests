@@ -30,3 +30,27 @@ test "the key lists what each shape is worth" {
   tab = open_match(between_friends)
   expect tab.texts(css(".worth")) == ["+1", "+3", "+3", "+3", "+4", "+4", "+7", "+7", "+10", "−2"]
 }
+
+// On a dial of radius 40, with the root at the top.
+test "the key draws each shape through its own corners" {
+  tab = open_match(between_friends)
+  hours = [
+    "0,-40", "20,-35", "35,-20", "40,0", "35,20", "20,35", "0,40", "-20,35", "-35,20", "-40,0",
+    "-35,-20",
+  ]
+  shapes: List<List<Int>> = [
+    [0, 7],
+    [0, 5, 7],
+    [0, 3, 6],
+    [0, 4, 8],
+    [0, 4, 7],
+    [0, 3, 7],
+    [0, 4, 7, 10],
+    [0, 3, 7, 10],
+    [0, 2, 4, 7, 9],
+  ]
+  for i, shape in shapes {
+    expect tab.attribute(css(".shapes li:nth-child({i + 1}) polygon"), "points")
+      == shape.map(hour => hours[hour]).join(" ")
+  }
+}

@@ -84,6 +84,9 @@ test "the saved audio has the match's notes at their times, and doesn't clip" wi
   expect nearer_ear(file, 3, 21) == :left and nearer_ear(file, 6, 27) == :right
   for ear in Ear.all {
     expect 25 < peak_percent(samples_at(file, ear, 0, 68_000)) < 98
+
+    // The last tone stops at 63 seconds, and the room's echo goes on for a while.
+    expect samples_at(file, ear, 63_100, 400).any(sample => sample.abs() > 0.001)
     expect peak_percent(samples_at(file, ear, 67_000, 1000)) == 0
   }
 }

@@ -18,3 +18,11 @@ test "the table has every turn, with its player's running total" {
   tab.click("Close")
   expect tab.count(css("dialog")) == 0
 }
+
+test "a total below zero is shown as one, in the result and in the table" {
+  tab = open_match("friend-first-1-{"0a".repeat(22)}0z0z")
+  expect tab.is_visible("Amber wins by 18") and tab.texts(css(".score")) == ["8", "−10"]
+  tab.resize(1280, 800)
+  tab.click("Turn by turn")
+  expect tab.texts(css("tbody td")).last() == "−10"
+}

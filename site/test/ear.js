@@ -36,6 +36,7 @@ window.ear = (() => {
   AudioNode.prototype.connect = function (target, ...rest) {
     if (target instanceof AudioDestinationNode) {
       const { context } = this;
+      ear.context = context;
       sampleRate = context.sampleRate;
       const address = URL.createObjectURL(new Blob([recorder], { type: "text/javascript" }));
       context.audioWorklet.addModule(address).then(() => {

@@ -126,6 +126,10 @@ def listen_to_a_match(browser, url):
 
 def listen_to_the_playback(browser, url):
     open_match(browser, url, FINISHED)
+
+    # A browser may suspend the sound, as a phone does for a call. The next press has to resume it.
+    browser.value("void ear.context.suspend()")
+    browser.wait_for("ear.context.state == 'suspended'", "the sound to be suspended")
     press_and_hear(browser, ".transport button", [LOW_C, HIGH_C, LOW_F], at_least=0.1)
 
 
