@@ -69,9 +69,19 @@ fn play_on_rig(tones: [Tone]) {
   claim before synth.schedule(_, _, tone, _) { tones.get(synth.schedule.calls.size) == tone }
   claim if old @rig is not none { synth.schedule.calls.size == tones.size }
 
+  drop_waiting_tones()
   current = @rig else return
   origin = current.context.current_time + 0.03
   for tone in tones { synth.schedule(current.context, current.fader, tone, origin) }
+}
+
+// While the browser holds the sound back, the rig's clock stands still, and every tone would wait
+// for the same instant. So only the newest are kept, which may be those of the press that wakes it.
+fn drop_waiting_tones() {
+  if edit @rig is some(rig) and rig.context.state != :running {
+    rig.fader.disconnect()
+    rig.fader = fader_into(rig.context, rig.room)
+  }
 }
 
 fn hush_rig() {

@@ -1,5 +1,5 @@
 // live_sound.py adds this to the page. It listens in on whatever is connected to the loudspeaker,
-// and notes the peak and the loudest card's pitch of each moment, which is about a sixth of a second.
+// and notes the peak and the strength of each card's pitch, about six times a second.
 window.ear = (() => {
   const samplesInMoment = 8192;
   const moments = [];
@@ -27,9 +27,8 @@ window.ear = (() => {
 
   function note(samples) {
     const amplitudes = Array.from({ length: 36 }, (_, height) => amplitudeOf(height, samples));
-    const amplitude = Math.max(...amplitudes);
     const peak = Math.max(...samples.map(Math.abs));
-    moments.push({ height: amplitudes.indexOf(amplitude), amplitude, peak });
+    moments.push({ height: amplitudes.indexOf(Math.max(...amplitudes)), amplitudes, peak });
   }
 
   const connect = AudioNode.prototype.connect;
@@ -53,12 +52,13 @@ window.ear = (() => {
     moments,
     seconds: () => moments.length * samplesInMoment / sampleRate,
     peakAt: seconds => moments[Math.floor(seconds * sampleRate / samplesInMoment)].peak,
+    mostOf: height => Math.max(...moments.map(moment => moment.amplitudes[height])),
 
     // Whether each of these pitches has been the loudest, in this order, and at least this loud.
     has(heights, amplitude) {
       let found = 0;
-      for (const moment of moments) {
-        if (moment.height === heights[found] && moment.amplitude >= amplitude) found += 1;
+      for (const { height, amplitudes } of moments) {
+        if (height === heights[found] && amplitudes[height] >= amplitude) found += 1;
       }
       return found == heights.length;
     },

@@ -133,6 +133,20 @@ def listen_to_the_playback(browser, url):
     press_and_hear(browser, ".transport button", [LOW_C, HIGH_C, LOW_F], at_least=0.1)
 
 
+def listen_after_sound_was_refused(browser, url):
+    open_match(browser, url, FINISHED)
+    browser.value("ear.context.suspend(); ear.context.resume = async () => {}; 0")
+    browser.wait_for("ear.context.state == 'suspended'", "the sound to be suspended")
+    browser.press(".transport button")
+    browser.wait_for("document.querySelector('[aria-label=Position]').value >= 3", "the fourth bar")
+
+    # High C was struck in the second bar, and has all but faded by the fourth.
+    browser.value("delete ear.context.resume; ear.moments.length = 0")
+    browser.press("h1")
+    browser.wait_for("ear.seconds() > 1", "the sound to resume")
+    assert browser.value(f"ear.mostOf({HIGH_C})") < 0.1, "the missed bars all sounded at once"
+
+
 class Site(http.server.SimpleHTTPRequestHandler):
     def log_message(self, *_):
         pass
@@ -152,6 +166,7 @@ def main():
             browser.call("Page.addScriptToEvaluateOnNewDocument", source=ear)
             listen_to_a_match(browser, url)
             listen_to_the_playback(browser, url)
+            listen_after_sound_was_refused(browser, url)
         finally:
             browser.close()
 
