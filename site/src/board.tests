@@ -119,6 +119,15 @@ test "the computer's play and its draft are each saved as they're made" {
   expect saved_match(tab).moves.size == 2 and tab.is_visible("Turn 2 of 24")
 }
 
+test "leaving the table puts a lifted card down" {
+  tab = open_match(between_friends)
+  tab.click(css(face("low F")))
+  expect tab.is_visible("Play it")
+  tab.click("New match")
+  tab.click("Back to my match")
+  expect not tab.is_visible("Play it") and tab.count(css(".preview")) == 0
+}
+
 test "a damaged save opens the first screen" {
   tab = open_match("echo-second-10-00")
   expect tab.is_visible("Begin")

@@ -22,6 +22,11 @@ test "a note hums in one bar for each of its turns, more softly each time" {
   expect bars.map(hums => hums.map(tone => tone.loudness)) == [[100], [76], [53], []]
 }
 
+test "a lower note's strike rings for longer" {
+  notes = cards_named("low C, middle C, high B")
+  expect notes.map(it => strike(it).length_ms) == [8000, 6000, 3000]
+}
+
 test "a card that's tried is heard over the notes that it would join, and no others" {
   tones = audition(cards_named("high G, low C, middle E"), card("middle A"))
   expect heights(tones, :hum) == [0, 16] and heights(tones, :answer) == [21] and tones.size == 3

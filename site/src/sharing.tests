@@ -1,6 +1,8 @@
 import test_tabs { css, open_tab, wait }
 
-import ./page_helpers { Listener, between_friends, finished, heard, open_match, saved_match }
+import ./page_helpers {
+  Listener, all_but_the_last_turn, between_friends, finished, heard, open_match, saved_match,
+}
 import ./speaker { Speaker }
 
 with test_tabs, Speaker = Listener {}
@@ -45,7 +47,8 @@ test "nothing that's done on a link's screen changes the visitor's own match" {
 }
 
 test "a link that's been cut short says so" {
-  tab = open_tab("/#piece-{each("echo-first-10-1a0a0b", "echo-fi")}")
+  one_short = "echo-first-10-{all_but_the_last_turn}1"
+  tab = open_tab("/#piece-{each("echo-first-10-1a0a0b", "echo-fi", one_short)}")
   expect tab.is_visible("This link has no piece in it")
   tab.click("Make your own")
   expect tab.is_visible("Begin")

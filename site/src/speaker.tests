@@ -62,6 +62,13 @@ test "a first key wakes the sound, as a first press does" with test_tabs, Speake
   expect Speaker.wake.calls.size == 1 and heard(:answer) == [5]
 }
 
+// On a touch screen, a browser allows sound only as the finger lifts.
+test "a press wakes the sound as it begins and as it ends" with test_tabs, Speaker = Listener {} {
+  tab = open_match(between_friends)
+  tab.fire_event(css("h1"), each("pointerdown", "pointerup"))
+  expect Speaker.wake.calls.size == 1
+}
+
 test "the real instrument plays, hushes and plays again without an error" with test_tabs {
   set_time_limit(120s)
   tab = open_match(between_friends + "0c3b")
