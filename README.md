@@ -9,10 +9,11 @@ Pick one of three computer opponents, or a friend at the same screen. Press a ca
 see its shape, press it again to play it, and then draft one of the three face-up cards. The keys
 are 1 to 4 for the hand, A, S and D for the draft, and ? for the rules.
 
-    stet run --watch    # serves it at http://127.0.0.1:8080
-    stet test           # needs Node 22.15 or later, and Chromium
+    stet run --watch      # serves it at http://127.0.0.1:8080
+    stet test             # needs Node 22.15 or later, and Chromium
+    stet test --scripts   # also listens to the built page, which needs Python 3.10 or later
     stet prove
-    stet release        # writes the site to site/dist
+    stet release          # writes the site to site/dist
 
 It's written in Stet, whose pages are experimental. It has been tried only in Chromium.
 
@@ -37,39 +38,75 @@ It's written in Stet, whose pages are experimental. It has been tried only in Ch
   seventh; and 10 for a six-nine. Each clash costs 2, and a score can go below zero.
 - The higher score wins. Going second is a little easier, so you go second in your first match, and
   the lead then alternates.
+- Drip counts what it leaves you at half its worth, and always drafts the left card. Echo looks two
+  turns ahead, and Undertow four. For a play, that includes the turn being played.
 - The browser keeps one match, which is the one that was last moved in, in any tab. A link holds a
   finished match, names its players Amber and Azure, and leaves the visitor's own match alone.
 
 ## What's proved
 
-- A note counts on exactly its printed number of turns, and a lower note never has fewer than a
-  higher one.
-- The dial's list of notes for a turn has every note that counts then, and no other. Drawing that
-  list is only tested.
-- The chord that scores has the new note in it, its other notes all count, and no such chord is
-  worth more. The clashes are exactly the neighboring pitches that count. That each shape is the
-  chord that its name says is only tested.
-- A play records one result, for its own note, and no move changes an earlier one. A player's score
-  is the sum of their results, each of which is its chord's points less 2 for each clash.
-- No shape clashes with itself, and a note that's played into silence scores 0.
-- No card is lost or doubled, there are always three to draft from, and a move that's refused
-  changes nothing. Nobody can move for the computer, and it never moves for a person.
-- Whatever move the computer picks is allowed. Echo plays the card with the most points after your
-  best reply is taken off. Neither Echo nor Drip plays a card when another would score as much and
-  leave you less. Their choices are made from a record that doesn't have the deck in it.
+Each of these holds for every call that returns, and says where its proof stops.
+
+- **Notes.** A card has the number of turns that the rules give it, and counts on exactly that many.
+  A lower note never has fewer than a higher one.
+- **The dial.** Each place's list has every note of that pitch that counts, once, and no other. The
+  chord that the dial is given for a turn is the one that was scored. Drawing them is only tested.
+- **Chords.** The chord that scores has the new note in it, its other notes all count, and no such
+  chord is worth more. The clashes are exactly the neighboring pitches that count, each once. That
+  each shape is the chord that its name says, with the points listed above, is only tested.
+- No shape clashes with itself, a shape of more notes is worth more, and a note that's played into
+  silence scores 0. No note scores more than 10 or less than −4.
+- **Scores.** A play records one result, for its own note, and no move changes an earlier one. A
+  player's score is the sum of their results, each of which is its chord's points less 2 for each
+  clash. The leader is whoever has more.
+- **Moves.** A move is accepted just when the rules above allow it, and one that's refused changes
+  nothing. No card is lost or doubled. There are always three to draft from, and a draft replaces
+  just the one that's taken. That the deal is shuffled is only tested.
+- **Replays.** A match is always just what its deal and its moves lead to, and replaying them gives
+  the same match. Writing them as text, and reading that back, is only tested.
+- **Whose move it is.** A person's move is refused on the computer's turn, and the computer never
+  moves for a person. A save or a link that's been edited by hand can have any legal moves.
+- **The computer.** Each of its moves is allowed, and is the choice of the match's own opponent. It's
+  chosen from a record that doesn't have the deck in it, by a search that ends. That the first
+  screen starts a match with the opponent you picked is only tested.
+- Echo plays the card with the most points after your best reply is taken off, and Drip after half
+  of it is. Neither plays a card when another would score as much and leave you less.
+- Undertow plays and drafts the card that its search rates highest at a depth of four, and Echo
+  drafts by a depth of two. That the search's ratings are right is only tested.
+- **Music.** A bar strikes its turn's card once, has a hum for each note that counts, and has no
+  pitch that doesn't count. The piece lasts until its last note has faded, and no longer.
+- **Sound.** No screen can start a tone while the sound is off. Once a press has woken the
+  instrument, it passes each tone that it's given to the synthesizer. A recording renders each bar
+  once, in order. These rest on Stet's experimental model of a page. What the synthesizer makes of a
+  tone, and where a bar is put in the recording, are only tested.
 
 ## What's only tested
 
-- Undertow's search, which looks four turns ahead, and how each opponent drafts. Over a few fixed
-  deals, Undertow beats Echo and Echo beats Drip.
-- Whole matches score the same as a plain model that counts each pitch down.
-- Each bar of music has just the pitches that count. A recording made in Chromium has its first six
-  notes at the right pitches and times, and doesn't clip. Nobody has judged the sound by ear.
-- Saving, links, hints, keys, touch, playback, and the figures and shapes that the page shows.
+- The search rates each card as a plain one does, at depths of 1 to 4, in generated positions. Over
+  a few fixed deals, Undertow beats Echo and Echo beats Drip.
+- Whole matches score the same as a plain model that counts each pitch down. Through three matches
+  and a playback, the page's dial is read back on every turn and compared with a model. So are the
+  hints and the scores in those matches.
+- In a whole match on the page against each opponent, every move of the computer's is that
+  opponent's choice. What it says that it held back agrees with the model.
+- A recording made in Chromium has all 24 notes at the right pitches and times, then the two bars in
+  which they fade, and doesn't clip in either ear.
+- site/test/live_sound.py listens to the built page's live output. It hears a card that's tried, two
+  that are played, and the playback's first three. It also checks that the sound switch silences
+  them, and that bars don't pile up while the browser holds the sound back. Nobody has judged the
+  sound by ear.
+- Saving, links, keys, touch, the playback's controls, who leads, and the page's words and shapes.
+
+## What's checked as it runs
+
+A saved match or a link is replayed by the rules each time that it's read, and is refused if any
+move breaks them. Indexes, ranges and `require` lines that the compiler can't prove are guarded, and
+nothing claims that those guards never fail.
 
 ## The code
 
-It's all in site/src, where a file's tests and styles have the same name as it does.
+It's in site/src, where a file's tests and styles have the same name as it does. The tests' plain
+model of the rules is in model.tests, and has to stay apart from the code that it checks.
 
 | Part | Files |
 |-|-|
