@@ -66,8 +66,8 @@ Each of these holds for every call that returns, and says where its proof stops.
   the same match. Writing them as text, and reading that back, is only tested.
 - **Whose move it is.** A person's move is refused on the computer's turn, and the computer never
   moves for a person. A save or a link that's been edited by hand can have any legal moves.
-- **The computer.** Each of its moves is allowed, and is the choice of the match's own opponent. It's
-  chosen from a record that doesn't have the deck in it, by a search that ends. That the first
+- **The computer.** Each of its moves is allowed, and is the choice of the match's own opponent.
+  It's chosen from a record that doesn't have the deck in it, by a search that ends. That the first
   screen starts a match with the opponent you picked is only tested.
 - Echo plays the card with the most points after your best reply is taken off, and Drip after half
   of it is. Neither plays a card when another would score as much and leave you less.

@@ -23,6 +23,12 @@ pub fn echoes_on(played: [Card], turn: Size) -> List<Echo> {
 
   var echoes = List<Echo>()
   for played_on, card in played {
+    // Without this, the proof needs a long search.
+    invariant every start in 0..played.size {
+      echoes.count(echo => echo.played_on == start)
+        == if start < played_on and start <= turn < start + played[start].turns() { 1 } else { 0 }
+    }
+
     turns_left = played_on + card.turns() - turn
     if played_on <= turn and turns_left > 0 { echoes.push(Echo { card, played_on, turns_left }) }
   }
