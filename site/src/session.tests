@@ -1,6 +1,8 @@
-import test_tabs { open_tab, wait }
+import json
+import random
+import test_tabs { BrowserTab, open_tab, wait }
 
-import ./page_helpers { Listener, finished, open_match, saved_match }
+import ./page_helpers { Listener, between_friends, finished, open_match, saved_match }
 
 with test_tabs, Speaker = Listener {}
 
@@ -17,4 +19,50 @@ test "a tab that was opened for a link goes back to the match as it is now" {
   link.click("Back to my match")
   wait(4s)
   expect saved_match(link).game.turn == 13 and link.is_visible("Turn 14 of 24")
+}
+
+type Deed = press_keys | wait | reload | leave | come_back | open_link | begin | miss_a_turn
+
+// Another tab takes a turn while this one is asleep, and so isn't told.
+fn miss_a_turn(tab: BrowserTab) {
+  var ahead = saved_match(tab)
+  for move in [Move.play(3), Move.draft(2)] {
+    if not ahead.choose(move) { ahead.carry_on() }
+  }
+
+  tab.store(:local, "match", json.quote(notation.write(ahead)), is_heard: false)
+}
+
+fn click_any_of(tab: BrowserTab, labels: [Str]) {
+  for label in labels {
+    if tab.is_visible(label) { tab.click(label) }
+  }
+}
+
+fn take_step(tab: BrowserTab, deed: Deed) {
+  match deed {
+    :press_keys => for key in ["1", "1", "a"] { tab.press(key) }
+    :wait => wait(2500ms)
+    :reload => tab.reload()
+    :leave => click_any_of(tab, ["New match"])
+    :come_back => click_any_of(tab, ["New match", "Back to my match"])
+    :open_link => tab.visit("/#piece-echo-first-{finished}")
+    :begin => click_any_of(tab, ["New match", "Begin a new match"])
+    :miss_a_turn => miss_a_turn(tab)
+  }
+}
+
+test "whatever two tabs do, a saved move is lost only by beginning a new match" {
+  set_time_limit(120s)
+  first = open_match(each(between_friends, "echo-second-10-"))
+  tabs = [first, open_tab("/")]
+  var rng = random.new(each(0..4))
+  for _ in 0..40 {
+    (tab, deed) = (tabs[rng.below(2)], Deed.all[rng.below(Deed.all.size)])
+    before = saved_match(tab)
+    take_step(tab, deed)
+    after = saved_match(tab)
+    if deed == :begin and after.moves.is_empty() { continue }
+    expect after.setup == before.setup and after.moves.starts_with(before.moves)
+  }
 }
