@@ -40,8 +40,9 @@ It's written in Stet, whose pages are experimental. It has been tried only in Ch
   the lead then alternates.
 - Drip counts what it leaves you at half its worth, and always drafts the left card. Echo looks two
   turns ahead, and Undertow four. For a play, that includes the turn being played.
-- The browser keeps one match, which is the one that was last moved in, in any tab. A link holds a
-  finished match, names its players Amber and Azure, and leaves the visitor's own match alone.
+- The browser keeps one match, and every tab follows it. Only beginning a new match replaces it.
+- A link holds a finished match, names its players Amber and Azure, and leaves the visitor's own
+  match alone.
 
 ## What's proved
 
@@ -95,6 +96,7 @@ Each of these holds for every call that returns, and says where its proof stops.
   that are played, and the playback's first three. It also checks that the sound switch silences
   them, and that bars don't pile up while the browser holds the sound back. Nobody has judged the
   sound by ear.
+- In generated runs of two tabs, no saved move is lost except by beginning a new match.
 - Saving, links, keys, touch, the playback's controls, who leads, and the page's words and shapes.
 
 ## What's checked as it runs

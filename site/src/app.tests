@@ -1,6 +1,8 @@
-import test_tabs { css, open_blank_tab, open_tab }
+import test_tabs { css, open_blank_tab }
 
-import ./page_helpers { Listener, between_friends, face, finished, open_match, scores }
+import ./page_helpers {
+  Listener, between_friends, face, finished, open_match, play, scores, take_turn,
+}
 import ./speaker { Speaker }
 
 with test_tabs, Speaker = Listener {}
@@ -24,21 +26,13 @@ test "a finger lifts a card with one tap, and plays it with another" {
   expect scores(tab) == ["4", "0"] and tab.count(css(".preview")) == 0
 }
 
-test "two tabs that are open on one match don't move in each other's" {
-  tab = open_match(between_friends + "0c3b")
-  other = open_tab("/")
-  tab.double_click(css(face("low C")))
-  other.double_click(css(face("middle A♭")))
-  expect scores(tab) == ["4", "0"] and scores(other) == ["−2", "0"]
-  tab.reload()
-  expect scores(tab) == ["−2", "0"]
-}
-
 test "the match goes on when nothing can be saved" {
   tab = open_match(between_friends + "0c3b")
   tab.set_storage_full(true)
-  tab.double_click(css(face("low C")))
+  take_turn(tab, "low C", "high A♭")
   expect scores(tab) == ["4", "0"]
+  play(tab, "middle E")
+  expect scores(tab) == ["4", "2"]
 }
 
 test "pressing things at random never breaks a match" {

@@ -1,4 +1,4 @@
-// The match that's being played in this tab, and the card that a player is thinking of.
+// The match that's being played, and the card that a player is thinking of.
 import storage
 
 import ./cards { Card }
@@ -15,10 +15,15 @@ import ./speaker { Speaker }
 const thinking_time = 1200ms
 const listening_time = 2s
 
-// A tab reads this only as it opens, so two tabs never make moves in each other's match.
-live saved = storage.slot("match", "")
+// The tab that's being played in makes the computer's moves, so that they're heard there. Another
+// tab makes them only if they're this late.
+const follower_delay = 1s
+
+// The browser keeps one match, and every tab follows it.
+live saved = storage.slot("match", "", on.outside_change: follow_other_tab())
 
 pub var contest: Contest? = notation.read(@saved.value)
+var is_following = false
 
 // The first screen can be opened in the middle of a match, which then waits.
 pub var is_at_table = @contest is not none
@@ -45,10 +50,10 @@ pub fn current_scene(contest: Contest) -> Scene {
 // turns.
 pub fn start(opponent: Opponent?) {
   host = @contest?.setup.host.other() else Seat.second
-  @contest = Contest(Setup { seed: u32(Random.below(1_000_000_000)), opponent, host })
+  setup = Setup { seed: u32(Random.below(1_000_000_000)), opponent, host }
+  if not advance_to(Contest(setup)) { return }
   @is_at_table = true
   Speaker.hush()
-  after_move()
 }
 
 pub fn leave_table() {
@@ -58,7 +63,10 @@ pub fn leave_table() {
   Speaker.hush()
 }
 
-pub fn return_to_table() { @is_at_table = true }
+pub fn return_to_table() {
+  @is_at_table = true
+  @is_following = false
+}
 
 pub fn point_at(card: Card?) { @pointed = card }
 
@@ -84,12 +92,11 @@ pub fn play_lifted() {
 }
 
 pub fn choose(move: Move) {
-  if edit @contest is some(contest) and contest.choose(move) {
-    after_move()
+  var next = copy @contest else return
+  if not (next.choose(move) and advance_to(next)) { return }
 
-    // The card that had the focus has gone, and the draft is what comes next.
-    if move is :play(_) { Window.focus("market") }
-  }
+  // The card that had the focus has gone, and the draft is what comes next.
+  if move is :play(_) { Window.focus("market") }
 }
 
 task carry_on {
@@ -99,16 +106,34 @@ task carry_on {
   current = @contest else return
   if current.awaits_person() or current.game.phase() == :over { return }
   await sleep(if current.game.phase() == :playing { thinking_time } else { listening_time })
-  if edit @contest is some(contest) { contest.carry_on() }
-  after_move()
+  if @is_following { await sleep(follower_delay) }
+  var next = copy @contest else return
+  next.carry_on()
+  _ = advance_to(next)
 }
 
-fn after_move() {
+// Saves a move or a new match, and shows it. A tab that's been asleep may have missed another's
+// save. Then this returns false, and shows that save instead.
+fn advance_to(next: Contest) -> Bool {
+  shown = copy @contest
+  @saved.read_again()
+  if @contest != shown { return false }
+
+  @saved.set(notation.write(next))
+  @contest = next
+  @is_following = false
+  @has_just_ended = next.game.phase() == :over
   put_down()
-  current = @contest else return
-  @saved.set(notation.write(current))
-  @has_just_ended = current.game.phase() == :over
-  if current.moves.last() is some(:play(_)) {
-    speaker.sound(music.bar(current.game.played, current.game.turn))
+  if next.moves.last() is some(:play(_)) {
+    speaker.sound(music.bar(next.game.played, next.game.turn))
   }
+
+  true
+}
+
+fn follow_other_tab() {
+  @contest = notation.read(@saved.value) else return
+  @is_following = true
+  @has_just_ended = false
+  put_down()
 }

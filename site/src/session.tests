@@ -1,8 +1,10 @@
 import json
 import random
-import test_tabs { BrowserTab, open_tab, wait }
+import test_tabs { BrowserTab, css, open_tab, wait }
 
-import ./page_helpers { Listener, between_friends, finished, open_match, saved_match }
+import ./page_helpers {
+  Listener, between_friends, face, finished, heard, open_match, play, saved_match, scores,
+}
 
 with test_tabs, Speaker = Listener {}
 
@@ -19,6 +21,48 @@ test "a tab that was opened for a link goes back to the match as it is now" {
   link.click("Back to my match")
   wait(4s)
   expect saved_match(link).game.turn == 13 and link.is_visible("Turn 14 of 24")
+}
+
+test "two tabs show one match, and either can make the next move" {
+  tab = open_match(between_friends + "0c3b")
+  other = open_tab("/")
+  other.click(css(face("middle A♭")))
+  play(tab, "low C")
+  expect scores(other) == ["4", "0"] and not other.is_visible("Play it")
+  take_step(other, :press_keys)
+  expect tab.is_visible("Turn 4 of 24") and heard(:strike) == [0]
+}
+
+test "a first screen offers the match that another tab has begun" {
+  idle = open_tab("/")
+  expect idle.is_visible("Begin")
+  open_tab("/").click("Begin")
+  expect idle.is_visible("Back to my match") and idle.is_visible("Begin a new match")
+}
+
+test "a press in a tab that has missed a turn shows that turn, and plays nothing" {
+  tab = open_match(between_friends)
+  miss_a_turn(tab)
+  play(tab, "low F")
+  expect tab.is_visible("Turn 2 of 24") and heard(:strike).is_empty()
+}
+
+test "a tab leaves the computer's move to the one that's being played in, unless that has gone" {
+  tab = open_match("echo-first-9-")
+  other = open_tab("/")
+  take_step(tab, :press_keys)
+  tab.close()
+  wait(2s)
+  expect saved_match(other).moves.size == 2
+  wait(1s)
+  expect saved_match(other).moves.size == 3
+}
+
+test "a match goes on, and is saved again, after its save has been erased" {
+  tab = open_match(between_friends + "0c3b")
+  tab.store(:local, "match", none)
+  play(tab, "low C")
+  expect saved_match(tab).moves.size == 5
 }
 
 type Deed = press_keys | wait | reload | leave | come_back | open_link | begin | miss_a_turn
