@@ -1,7 +1,8 @@
 import test_tabs { css, wait }
 
 import ./page_helpers {
-  Listener, between_friends, face, finished, heard, open_match, play, take_turn,
+  Listener, all_but_the_last_turn, between_friends, face, finished, heard, open_match, play,
+  take_turn,
 }
 
 test "a card is heard softly when it's lifted, and struck once when it's played"
@@ -53,6 +54,35 @@ test "whatever stops the playback or moves it also fades what's ringing"
   control = each("Pause", "Position", "Play again", "New match")
   if control == "Position" { tab.type(control, "9") } else { tab.click(control) }
   expect Speaker.hush.calls.size == before + 1
+}
+
+test "the browser's Back button fades a link's piece" with test_tabs, Speaker = Listener {} {
+  tab = open_match(between_friends)
+  tab.visit("/#piece-echo-first-{finished}")
+  tab.click("Hear the piece")
+  before = Speaker.hush.calls.size
+  tab.back()
+  expect tab.is_visible("Turn 1 of 24") and Speaker.hush.calls.size == before + 1
+}
+
+test "a piece that was paused stays quiet after a visit to a link"
+    with test_tabs, Speaker = Listener {} {
+  tab = open_match("echo-second-10-{all_but_the_last_turn}1")
+  wait(3s)
+  tab.click("Pause")
+  tab.visit("/#piece-echo-first-{finished}")
+  tab.back()
+  wait(10s)
+  expect heard(:strike) == [0] and tab.is_visible("Hear the piece")
+}
+
+test "turning the sound off in another tab fades what's ringing in this one"
+    with test_tabs, Speaker = Listener {} {
+  tab = open_match(between_friends)
+  play(tab, "low F")
+  before = Speaker.hush.calls.size
+  tab.store(:local, "preferences", `{"is_muted":true}`)
+  expect tab.attribute("Sound", "aria-pressed") == "false" and Speaker.hush.calls.size == before + 1
 }
 
 test "a first key wakes the sound, as a first press does" with test_tabs, Speaker = Listener {} {
