@@ -1,4 +1,5 @@
-import test_tabs { css, wait }
+import json
+import test_tabs { BrowserTab, css, wait }
 
 import ./page_helpers {
   Listener, all_but_the_last_turn, between_friends, face, finished, heard, open_match, play,
@@ -107,4 +108,50 @@ test "the real instrument plays, hushes and plays again without an error" with t
   tab.click("Sound")
   play(tab, "middle E")
   expect tab.count(css(".chord")) == 1
+}
+
+type Screen = board | own_piece | linked_piece
+type Way = button | link | broken_link | back | other_tab
+
+fn leave(tab: BrowserTab, way: Way) {
+  match way {
+    :button => tab.click("New match")
+    :link => tab.visit("/#piece-friend-second-{finished}")
+    :broken_link => tab.visit("/#piece-")
+    :back => tab.back()
+    :other_tab => tab.store(:local, "match", json.quote("friend-first-23-"))
+  }
+}
+
+test "however a screen is left, its sound fades, and none starts until it's asked for"
+    with test_tabs, Speaker = Listener {} {
+  set_time_limit(120s)
+  screen = each(Screen.board, Screen.own_piece, Screen.linked_piece)
+  way = each(Way.button, Way.link, Way.broken_link, Way.back, Way.other_tab)
+
+  // Another tab's match doesn't take the place of a link.
+  if screen == :linked_piece and way == :other_tab { return }
+
+  last_turn = "echo-second-10-{all_but_the_last_turn}"
+  tab = open_match(if screen == :own_piece { last_turn } else { between_friends })
+  tab.visit("/#piece-nothing")
+  tab.visit(if screen == :linked_piece { "/#piece-echo-first-{finished}" } else { "/#" })
+  if screen == :linked_piece {
+    tab.click("Hear the piece")
+  } else {
+    tab.press("1")
+    tab.press("1")
+  }
+
+  wait(3s)
+  (started, hushed) = (Speaker.play.calls.size, Speaker.hush.calls.size)
+  expect started >= 2
+
+  leave(tab, way)
+  expect Speaker.hush.calls.size > hushed
+  wait(5s)
+  if way == :back { tab.forward() } else if way is :link | :broken_link { tab.back() }
+  if tab.is_visible("Back to my match") { tab.click("Back to my match") }
+  wait(5s)
+  expect Speaker.play.calls.size == started and tab.count(css(".room")) == 1
 }
