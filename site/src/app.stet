@@ -60,8 +60,8 @@ view LinkedPiece() {
   }
 
   if sharing.linked_piece is some(contest) {
-    <Room contest={contest} on.leave={leave()}>
-      <Recital key={contest} contest={contest} starts_playing={false}>
+    <Room key={contest} contest={contest} on.leave={leave()}>
+      <Recital contest={contest} starts_playing={false}>
         <button on.click={leave()}>"Make your own"</button>
       </Recital>
     </Room>
@@ -75,6 +75,12 @@ view LinkedPiece() {
 }
 
 view Room(contest: Contest, on.leave, children: view()) {
+  // This isn't left to the buttons, since a link, Back or another tab can take the room away too.
+  task tidy_up_on_leaving {
+    _exit = on_exit(() => session.tidy_up())
+    await sleep(forever)
+  }
+
   <div
     class="room"
     class.host-second={contest.setup.host == :second}

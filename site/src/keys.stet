@@ -2,9 +2,9 @@
 import widgets/shortcuts { Command }
 
 import ./help
+import ./preferences
 import ./session
 import ./sharing
-import ./speaker
 
 pub type Shortcut = hand(Int) | draft(Int) | put_down | mute | help
 
@@ -32,7 +32,7 @@ pub fn press(event: KeyEvent) {
     :hand(slot) => if is_board_showing { session.press_in_hand(slot) }
     :draft(slot) => if is_board_showing { session.choose(:draft(slot)) }
     :put_down => session.put_down()
-    :mute => speaker.toggle_mute()
+    :mute => preferences.toggle_mute()
     :help => help.open()
   }
 }

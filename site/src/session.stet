@@ -51,13 +51,13 @@ pub fn current_scene(contest: Contest) -> Scene {
 pub fn start(opponent: Opponent?) {
   host = @contest?.setup.host.other() else Seat.second
   setup = Setup { seed: u32(Random.below(1_000_000_000)), opponent, host }
-  if not advance_to(Contest(setup)) { return }
-  @is_at_table = true
-  Speaker.hush()
+  if advance_to(Contest(setup)) { @is_at_table = true }
 }
 
-pub fn leave_table() {
-  @is_at_table = false
+pub fn leave_table() { @is_at_table = false }
+
+// Nothing that was going on in a match or a piece outlasts its screen.
+pub fn tidy_up() {
   @has_just_ended = false
   put_down()
   Speaker.hush()

@@ -23,8 +23,10 @@ pub fn sound(tones: [Tone]) {
   if not preferences.is_muted { Speaker.play(tones) }
 }
 
-pub fn toggle_mute() {
-  preferences.toggle_mute()
+// The switch is shared, so it may have been turned off in another tab.
+task hush_when_muted {
+  run while preferences.is_muted
+
   Speaker.hush()
 }
 

@@ -3,7 +3,6 @@ import icons { Icon }
 import ./game { Game, turn_count }
 import ./help
 import ./preferences
-import ./speaker
 
 pub view TopBar(game: Game, on.leave) {
   live is_under_way = game.phase() != :over
@@ -12,7 +11,11 @@ pub view TopBar(game: Game, on.leave) {
     <h1>"Cards in the Cistern"</h1>
     if @is_under_way { <p class="turn">"Turn {game.turn + 1} of {turn_count}"</p> }
     <div class="tools">
-      <Tool label="Sound" aria-pressed={not preferences.is_muted} on.click={speaker.toggle_mute()}>
+      <Tool
+        label="Sound"
+        aria-pressed={not preferences.is_muted}
+        on.click={preferences.toggle_mute()}
+      >
         <Icon name={if preferences.is_muted { icons.volume_x } else { icons.volume_2 }}/>
       </Tool>
       if @is_under_way {
