@@ -74,12 +74,15 @@ Each of these holds for every call that returns, and says where its proof stops.
   of it is. Neither plays a card when another would score as much and leave you less.
 - Undertow plays and drafts the card that its search rates highest at a depth of four, and Echo
   drafts by a depth of two. That the search's ratings are right is only tested.
-- **Music.** A bar strikes its turn's card once, has a hum for each note that counts, and has no
-  pitch that doesn't count. The piece lasts until its last note has faded, and no longer.
-- **Sound.** No screen can start a tone while the sound is off. Once a press has woken the
-  instrument, it passes each tone that it's given to the synthesizer. A recording renders each bar
-  once, in order. These rest on Stet's experimental model of a page. What the synthesizer makes of a
-  tone, and where a bar is put in the recording, are only tested.
+- **Music.** A bar strikes its turn's card once, has a hum for each note that counts and a glint for
+  each note of the chord that scored, and has no pitch that doesn't count. A hum fills its bar and
+  at most a quarter of the next, and a strike is no longer than its note's turns. The piece has bars
+  until its last note has faded, and no more. That the playback goes through them is only tested.
+- **Sound.** No screen can send a tone to the synthesizer while the sound is off, except to record
+  it. While it's on, and once a press has woken the instrument, each tone that's sent gets there. A
+  recording renders each bar once, in order. These rest on Stet's experimental model of a page, and
+  don't cover code that uses the browser's audio by itself. That the screens send the right tones,
+  what the synthesizer makes of them, and where a bar is put in the recording, are only tested.
 
 ## What's only tested
 
@@ -97,6 +100,7 @@ Each of these holds for every call that returns, and says where its proof stops.
   them, and that bars don't pile up while the browser holds the sound back. Nobody has judged the
   sound by ear.
 - In generated runs of two tabs, no saved move is lost except by beginning a new match.
+- The sound fades however a match or a piece is left, and when it's turned off in another tab.
 - Saving, links, keys, touch, the playback's controls, who leads, and the page's words and shapes.
 
 ## What's checked as it runs

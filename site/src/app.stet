@@ -7,9 +7,11 @@ import ./contest { Contest }
 import ./help { Help }
 import ./keys
 import ./recital { Recital }
+import ./recording
 import ./session
 import ./sharing
 import ./speaker { Speaker, WebAudio }
+import ./synth
 import ./top_bar { TopBar }
 import ./welcome { Welcome }
 
@@ -17,6 +19,7 @@ with Speaker = WebAudio {}
 
 // No screen can go around the switch that turns the sound off.
 claim never uses Speaker.play except [speaker.sound]
+claim never uses synth.schedule except [speaker.sound, recording.render]
 
 view Page() {
   <main

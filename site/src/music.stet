@@ -4,6 +4,7 @@
 import ./cards { Card }
 import ./chords { Chord }
 import ./echoes { Echo }
+import ./game { outcome_after }
 import ./scene { scene_on }
 
 pub const bar_ms = 2400
@@ -52,15 +53,30 @@ pub fn bar(played: [Card], turn: Size) -> List<Tone> {
   // No pitch is heard that doesn't count.
   claim every tone in result { counts_on(played, turn, tone.height % 12) }
 
+  // Every note of the chord that was scored glints.
+  claim if turn < played.size and outcome_after(played[..turn], played[turn]).chord is some(chord) {
+    every pitch in chord.pitches() {
+      any tone in result { tone.voice == :glint and tone.height % 12 == pitch }
+    }
+  }
+
+  // No tone is empty. A strike is no longer than its note's turns, and a hum fills its bar and
+  // at most a quarter of the next.
+  claim every tone in result {
+    tone.loudness > 0 and match tone.voice {
+      :strike => 0 < tone.length_ms <= played[turn].turns() * bar_ms
+      :hum => tone.start_ms == 0 and bar_ms <= tone.length_ms <= bar_ms + bar_ms / 4
+      :answer | :glint => 0 < tone.length_ms < bar_ms
+    }
+  }
+
   scene = scene_on(played, turn)
   var tones = scene.echoes.map(echo => hum(echo))
   if played.get(turn) is some(card) { tones.push(strike(card)) }
   if scene.splash?.outcome.chord is some(chord) { tones.append(glints(chord)) }
 
   older = scene.echoes.filter(echo => echo.played_on < turn).sorted_by(echo => echo.card.height())
-  for i, echo in older { tones.push(answer(echo, beat: 2 + i)) }
-
-  tones
+  tones + List.filled_by(older.size, i => answer(older[i], beat: 2 + i))
 }
 
 // A card that's only being tried is heard softly, over the notes that it would join.
@@ -112,6 +128,12 @@ fn glints(chord: Chord) -> List<Tone> {
     tone.voice == :glint and any pitch in chord.pitches() { pitch == tone.height % 12 }
   }
 
+  claim every pitch in chord.pitches() {
+    any tone in result { tone.height % 12 == pitch }
+  }
+
+  claim every tone in result { tone.loudness > 0 and 0 < tone.length_ms < bar_ms }
+
   steps = chord.shape.steps
   List.filled_by(steps.size, i => Tone {
     voice: :glint,
@@ -123,4 +145,8 @@ fn glints(chord: Chord) -> List<Tone> {
 }
 
 // A note gets quieter as its turns run out.
-fn strength(echo: Echo) -> Int { 30 + 70 * echo.turns_left / echo.card.turns() }
+fn strength(echo: Echo) -> Int {
+  claim if echo.turns_left >= 0 { result > 0 }
+
+  30 + 70 * echo.turns_left / echo.card.turns()
+}

@@ -34,7 +34,7 @@ action save(played: List<Card>) {
 
 // A browser works on every tone of a recording from its very start, so a whole piece at once is
 // slow. This records each bar by itself, and then lays them over each other.
-fn render(played: List<Card>) -> AudioBuffer {
+pub fn render(played: List<Card>) -> AudioBuffer {
   // Each bar of the piece is recorded, once and in order.
   claim before render_bar(tones, _) { tones == music.bar(played, render_bar.calls.size) }
   claim if succeeds { render_bar.calls.size == music.bar_count(played) }

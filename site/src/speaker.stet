@@ -19,6 +19,7 @@ pub port Speaker {
 
 pub fn sound(tones: [Tone]) {
   claim before Speaker.play(sent) { sent == tones and not preferences.is_muted }
+  claim if not old preferences.is_muted { Speaker.play.calls.size == 1 }
 
   if not preferences.is_muted { Speaker.play(tones) }
 }
@@ -34,7 +35,14 @@ pub data WebAudio {}
 
 pub WebAudio is Speaker {
   fn wake(self) { wake_rig() }
-  fn play(self, tones: [Tone]) { play_on_rig(tones) }
+
+  fn play(self, tones: [Tone]) {
+    claim before play_on_rig(sent) { sent == tones }
+    claim play_on_rig.calls.size == 1
+
+    play_on_rig(tones)
+  }
+
   fn hush(self) { hush_rig() }
 }
 
