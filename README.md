@@ -64,7 +64,8 @@ Each of these holds for every call that returns, and says where its proof stops.
   nothing. No card is lost or doubled. There are always three to draft from, and a draft replaces
   just the one that's taken. That the deal is shuffled is only tested.
 - **Replays.** A match is always just what its deal and its moves lead to, and replaying them gives
-  the same match. Writing them as text, and reading that back, is only tested.
+  the same match. So does reading back the text that it's saved or sent as. Storing that text, and
+  putting it in a link, are only tested.
 - **Whose move it is.** A person's move is refused on the computer's turn, and the computer never
   moves for a person. A save or a link that's been edited by hand can have any legal moves.
 - **The computer.** Each of its moves is allowed, and is the choice of the match's own opponent.

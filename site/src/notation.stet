@@ -1,7 +1,7 @@
 // A match as one short line of text, to keep in the browser or put in a link. It has only the deal
 // and the moves, as in "echo-second-4711-2a0c". Reading it plays those moves by the rules, so no
 // text can make a position or a score that a real match couldn't reach.
-import ./contest { Contest, Setup }
+import ./contest { Contest, Setup, every_match_replays }
 import ./game { Move, Seat }
 import ./opponent { Opponent }
 
@@ -9,8 +9,7 @@ const friend = "friend"
 
 pub fn write(contest: Contest) -> Text {
   setup = contest.setup
-  moves = contest.moves.map(move => symbol_of(move)).join("")
-  "{setup.opponent?.name else friend}-{setup.host.name}-{setup.seed}-{moves}"
+  "{setup.opponent?.name else friend}-{setup.host.name}-{setup.seed}-{write_moves(contest.moves)}"
 }
 
 pub fn read(text: Str) -> Contest? {
@@ -18,18 +17,54 @@ pub fn read(text: Str) -> Contest? {
   opponent = Opponent.from_name(rival)
   if opponent is none and rival != friend { return none }
 
+  setup = Setup { seed: try u32.of(try seed.to_int()), opponent, host: try Seat.from_name(host) }
+  Contest.replay(setup, try read_moves(symbols))
+}
+
+// A save or a link gives back the match that was written.
+pub proof fn every_match_reads_back(contest: Contest) {
+  claim read(write(contest)) == contest
+
+  setup = contest.setup
+  rival = setup.opponent?.name else friend
+  symbols = write_moves(contest.moves)
+  prove every move in contest.moves { move_of(symbol_of(move)) == move }
+  prove read_moves(symbols) == contest.moves
+  prove not symbols.has('-')
+  prove not rival.has('-')
+    and not setup.host.name.has('-')
+    and not signed_decimal(setup.seed).has('-')
+  prove write(contest).bytes.parts('-')
+    == [rival.bytes, setup.host.name.bytes, signed_decimal(setup.seed), symbols.bytes]
+  proof every_match_replays(contest)
+}
+
+fn write_moves(moves: [Move]) -> Text {
+  claim result.bytes == moves.map(move => symbol_of(move))
+
+  var symbols = ""
+  for move in moves { symbols.push(symbol_of(move)) }
+
+  symbols
+}
+
+fn read_moves(symbols: Str) -> List<Move>? {
+  claim (result is none) == any symbol in symbols.bytes { move_of(symbol) is none }
+  claim if result is some(moves) {
+    moves.size == symbols.size and every at in 0..moves.size { move_of(symbols[at]) == moves[at] }
+  }
+
   var moves = List<Move>()
   for symbol in symbols.bytes { moves.push(try move_of(symbol)) }
 
-  setup = Setup { seed: try u32.of(try seed.to_int()), opponent, host: try Seat.from_name(host) }
-  Contest.replay(setup, moves)
+  moves
 }
 
-fn symbol_of(move: Move) -> Text {
+fn symbol_of(move: Move) -> u8 {
   match move {
-    :play(slot) => "{slot}"
-    :draft(slot) => ["a", "b", "c"][slot]
-    :close => "z"
+    :play(slot) => "0123"[slot]
+    :draft(slot) => "abc"[slot]
+    :close => 'z'
   }
 }
 
