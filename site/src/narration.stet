@@ -34,9 +34,10 @@ fn aside(contest: Contest, turn: Size) -> Text? {
   if contest.setup.is_person(seat_on(turn)) { return none }
 
   // Every turn is two moves.
-  sight = sight_of((try Contest.replay(contest.setup, contest.moves[..2 * turn])).game)
+  earlier = Contest.replay(contest.setup, contest.moves[..2 * turn]) else panic("a match replays")
+  sight = sight_of(earlier.game)
   chosen = contest.game.played[turn]
-  tempting = try sight.hand.max_by(card => sight.earns(card))
+  tempting = sight.hand.max_by(card => sight.earns(card)) else panic("it had a card to play")
   if sight.earns(tempting) <= max(sight.earns(chosen), 0) { return none }
   if sight.leaves(tempting) <= max(sight.leaves(chosen), 0) { return none }
 
@@ -81,7 +82,7 @@ pub fn tally(game: Game, seat: Seat) -> Text {
 // The first of the turns that scored the most.
 pub fn best_turn(game: Game) -> Size {
   most = game.outcomes.map(outcome => outcome.points()).max()
-  game.outcomes.find_where(outcome => outcome.points() == most) else 0
+  game.outcomes.find_where(outcome => outcome.points() == most) else panic("a turn has been played")
 }
 
 // What the dial shows at this position in the playback.
