@@ -17,6 +17,22 @@ are 1 to 4 for the hand, A, S and D for the draft, and ? for the rules.
 
 It's written in Stet, whose pages are experimental. It has been tried only in Chromium.
 
+## Questions for the owner
+
+1. **Should a chord that's already whole score again?** It does now, when one of its pitches is
+   played again. In matches between computers, a fifth of all scoring turns repeat the chord of the
+   turn before. If "scores once" forbids that, a chord could score only when the new note lights
+   its last corner.
+2. **Should the browser keep more than one match?** "Play again" and "Begin a new match" replace the
+   last one without asking, and so does Enter on a choice of opponent. A finished piece then lives
+   on only as a link or a file. The page could ask first, or keep a list.
+3. **Should Drip choose its drafts?** It always takes the left card, which keeps it easy. A Drip that
+   drafts as Echo does beat it 283 to 101.
+4. **Should the first player get something back?** Between equal computers, the second wins about
+   three matches in five. For now, the lead only alternates.
+5. **Should the sound switch cut the room's echo too?** It fades the notes at once, but their echo
+   takes up to four seconds to die.
+
 ## Where the brief was open
 
 - **A pitch that's already ringing can be played again, and scores the best chord that it's in.**
@@ -40,7 +56,8 @@ It's written in Stet, whose pages are experimental. It has been tried only in Ch
   the lead then alternates.
 - Drip counts what it leaves you at half its worth, and always drafts the left card. Echo looks two
   turns ahead, and Undertow four. For a play, that includes the turn being played.
-- The browser keeps one match, and every tab follows it. Only beginning a new match replaces it.
+- The browser keeps one match, and every tab follows it. Only beginning a new match replaces it,
+  though a browser that's killed may lose its last minute of moves.
 - A link holds a finished match, names its players Amber and Azure, and leaves the visitor's own
   match alone.
 
@@ -51,7 +68,8 @@ Each of these holds for every call that returns, and says where its proof stops.
 - **Notes.** A card has the number of turns that the rules give it, and counts on exactly that many.
   A lower note never has fewer than a higher one.
 - **The dial.** Each place's list has every note of that pitch that counts, once, and no other. The
-  chord that the dial is given for a turn is the one that was scored. Drawing them is only tested.
+  chord that the dial is given for a turn is the one that was scored. That a screen asks for the
+  right turn, and draws it, is only tested.
 - **Chords.** The chord that scores has the new note in it, its other notes all count, and no such
   chord is worth more. The clashes are exactly the neighboring pitches that count, each once. That
   each shape is the chord that its name says, with the points listed above, is only tested.
@@ -74,7 +92,8 @@ Each of these holds for every call that returns, and says where its proof stops.
 - Echo plays the card with the most points after your best reply is taken off, and Drip after half
   of it is. Neither plays a card when another would score as much and leave you less.
 - Undertow plays and drafts the card that its search rates highest at a depth of four, and Echo
-  drafts by a depth of two. That the search's ratings are right is only tested.
+  drafts by a depth of two. That the search's ratings are right is only tested, so it's only tested
+  that Undertow weighs your replies at all.
 - **Music.** A bar strikes its turn's card once, has a hum for each note that counts and a glint for
   each note of the chord that scored, and has no pitch that doesn't count. A hum fills its bar and
   at most a quarter of the next, and a strike is no longer than its note's turns. The piece has bars
@@ -97,9 +116,9 @@ Each of these holds for every call that returns, and says where its proof stops.
 - A recording made in Chromium has all 24 notes at the right pitches and times, then the two bars in
   which they fade, and doesn't clip in either ear.
 - site/test/live_sound.py listens to the built page's live output. It hears a card that's tried, two
-  that are played, and the playback's first three. It also checks that the sound switch silences
-  them, and that bars don't pile up while the browser holds the sound back. Nobody has judged the
-  sound by ear.
+  that are played, and the playback's first three. It also checks that the sound switch leaves
+  only the room's echo, and that bars don't pile up while the browser holds the sound back. Nobody
+  has judged the sound by ear.
 - In generated runs of two tabs, no saved move is lost except by beginning a new match.
 - The sound fades however a match or a piece is left, and when it's turned off in another tab.
 - Saving, links, keys, touch, the playback's controls, who leads, and the page's words and shapes.
