@@ -26,8 +26,8 @@ It's written in Stet, whose pages are experimental. It has been tried only in Ch
 2. **Should the browser keep more than one match?** "Play again" and "Begin a new match" replace the
    last one without asking, and so does Enter on a choice of opponent. A finished piece then lives
    on only as a link or a file. The page could ask first, or keep a list.
-3. **Should Drip choose its drafts?** It always takes the left card, which keeps it easy. A Drip that
-   drafts as Echo does beat it 283 to 101.
+3. **Should Drip choose its drafts?** It always takes the left card, which keeps it easy. A Drip
+   that drafts as Echo does beat it 283 to 101.
 4. **Should the first player get something back?** Between equal computers, the second wins about
    three matches in five. For now, the lead only alternates.
 5. **Should the sound switch cut the room's echo too?** It fades the notes at once, but their echo
