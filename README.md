@@ -17,43 +17,22 @@ are 1 to 4 for the hand, A, S and D for the draft, and ? for the rules.
 
 It's written in Stet, whose pages are experimental. It has been tried only in Chromium.
 
-## Questions for the owner
-
-1. **Should a chord that's already whole score again?** It does now, when one of its pitches is
-   played again. In matches between computers, a fifth of all scoring turns repeat the chord of the
-   turn before. If "scores once" forbids that, a chord could score only when the new note lights
-   its last corner.
-2. **Should the browser keep more than one match?** "Play again" and "Begin a new match" replace the
-   last one without asking, and so does Enter on a choice of opponent. A finished piece then lives
-   on only as a link or a file. The page could ask first, or keep a list.
-3. **Should Drip choose its drafts?** It always takes the left card, which keeps it easy. A Drip
-   that drafts as Echo does beat it 283 to 101.
-4. **Should the first player get something back?** Between equal computers, the second wins about
-   three matches in five. For now, the lead only alternates.
-5. **Should the sound switch cut the room's echo too?** It fades the notes at once, but their echo
-   takes up to four seconds to die.
-
-## Where the brief was open
-
-- **A pitch that's already ringing can be played again, and scores the best chord that it's in.**
-  "Scores once" is read as one chord for each card, on the turn that it's played.
-- **The turn that a note is played on is the first of its printed turns,** and each player's turn
-  is one. So a note of 2 turns counts for its own player, and then for the reply.
-- **Both hands are face up.** The opponent weighs your real replies, and you can weigh its.
-- **Chords and clashes ignore octaves.** A clash is with each lit pitch next to yours on the dial.
-  Two notes a fifth apart count as the smallest chord.
-
 ## The rules
 
 - There are 36 cards, one for each note of three octaves. They ring for 7 turns at the bottom, and
   one fewer for each half octave, down to 2.
+- The turn that a note is played on is the first of its printed turns, and each player's turn is
+  one. So a note of 2 turns counts for its own player, and then for the reply.
 - A match has 24 turns. A turn is one play from a hand of four, and one draft, except that each
-  player's last turn has no draft.
+  player's last turn has no draft. Both hands are face up.
 - A note scores the best chord that it makes with the notes that count: 1 for a fifth; 3 for a
   suspended, diminished or augmented triad; 4 for a major or minor one; 7 for a seventh or a minor
   seventh; and 10 for a six-nine. Each clash costs 2, and a score can go below zero.
-- The higher score wins. Going second is a little easier, so you go second in your first match, and
-  the lead then alternates.
+- Chords and clashes ignore octaves. A clash is with each lit pitch next to yours on the dial.
+- A pitch that's already ringing can be played again, and scores its best chord. "Scores once" means
+  one chord for each card, on the turn that it's played.
+- The higher score wins, and the first player gets no handicap. Going second is a little easier, so
+  you go second in your first match, and the lead then alternates.
 - Drip counts what it leaves you at half its worth, and always drafts the left card. Echo looks two
   turns ahead, and Undertow four. For a play, that includes the turn being played.
 - The browser keeps one match, and every tab follows it. Only beginning a new match replaces it,
