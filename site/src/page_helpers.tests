@@ -17,6 +17,9 @@ pub const between_friends = "friend-first-10-"
 pub const all_but_the_last_turn = "1a0a0b2c3c0a3a0a1b0b1b2a3c1a3a3b3c0c3a3a0a2a0z"
 pub const finished = "10-{all_but_the_last_turn}1z"
 
+// That match half-way through, when it's your turn and you have 15 to Echo's 21.
+pub const on_turn_13 = "echo-first-10-1a0a0b2c3c0a3a0a1b0b1b2a"
+
 // Opens the page on a match that was saved in this notation.
 pub fn open_match(notation: Str) -> BrowserTab {
   tab = open_tab("/")

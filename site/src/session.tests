@@ -3,7 +3,8 @@ import random
 import test_tabs { BrowserTab, css, open_tab, wait }
 
 import ./page_helpers {
-  Listener, between_friends, face, finished, heard, open_match, play, saved_match, scores,
+  Listener, between_friends, face, finished, heard, on_turn_13, open_match, play, saved_match,
+  scores,
 }
 
 with test_tabs, Speaker = Listener {}
@@ -63,6 +64,14 @@ test "a match goes on, and is saved again, after its save has been erased" {
   tab.store(:local, "match", none)
   play(tab, "low C")
   expect saved_match(tab).moves.size == 5
+}
+
+test "Enter on a choice of opponent asks before it replaces a match" {
+  tab = open_match(on_turn_13)
+  tab.click("New match")
+  tab.click("Undertow")
+  tab.press("enter")
+  expect notation.write(saved_match(tab)) == on_turn_13 and tab.is_visible("Keep my match")
 }
 
 type Deed = press_keys | wait | reload | leave | come_back | open_link | begin | miss_a_turn
