@@ -6,6 +6,8 @@ import ./board { Board }
 import ./contest { Contest }
 import ./help { Help }
 import ./keys
+import ./preferences
+import ./question
 import ./recital { Recital }
 import ./recording
 import ./session
@@ -20,6 +22,17 @@ with Speaker = WebAudio {}
 // No screen can go around the switch that turns the sound off.
 claim never uses Speaker.play except [speaker.sound]
 claim never uses synth.schedule except [speaker.sound, recording.render]
+
+// A match that's at stake is only ever added to, unless someone has agreed to give up that very
+// one.
+claim before session.save(next) {
+  if session.contest is some(was) and was.is_at_stake() {
+    (next.setup == was.setup and next.moves.starts_with(was.moves))
+      or question.agrees_to_give_up(was) returned true
+  }
+}
+
+claim never uses Storage.set except [session.save, preferences.toggle_hints, preferences.toggle_mute]
 
 view Page() {
   <main

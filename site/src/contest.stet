@@ -1,5 +1,5 @@
 // A game together with who is playing it, and the moves that have led to it.
-import ./game { Game, Move, Seat }
+import ./game { Game, Move, Seat, seat_on }
 import ./opponent { Opponent }
 
 // The host is whoever started the match. With no opponent, a friend has the other seat.
@@ -65,6 +65,21 @@ pub fn Contest.awaits_person(self) -> Bool {
   claim result == (@game.phase() is :playing | :drafting and not @is_computers_turn())
 
   @setup.is_person(@game.mover()) and @game.phase() is :playing | :drafting
+}
+
+// Whether someone would lose a match that they've played in, if a new one took its place.
+pub fn Contest.is_at_stake(self) -> Bool {
+  claim result
+    == (@game.turn < 24 and any turn in 0..@game.played.size {
+      @setup.opponent is none or (turn % 2 == 0) == (@setup.host == :first)
+    })
+
+  if @game.phase() == :over { return false }
+  for turn in 0..@game.played.size {
+    if @setup.is_person(seat_on(turn)) { return true }
+  }
+
+  false
 }
 
 // Makes a person's move. Returns false if it isn't theirs to make.

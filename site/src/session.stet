@@ -119,8 +119,7 @@ fn advance_to(next: Contest) -> Bool {
   @saved.read_again()
   if @contest != shown { return false }
 
-  @saved.set(notation.write(next))
-  @contest = next
+  save(next)
   @is_following = false
   @has_just_ended = next.game.phase() == :over
   put_down()
@@ -129,6 +128,11 @@ fn advance_to(next: Contest) -> Bool {
   }
 
   true
+}
+
+fn save(next: Contest) {
+  @saved.set(notation.write(next))
+  @contest = next
 }
 
 fn follow_other_tab() {

@@ -74,7 +74,26 @@ test "Enter on a choice of opponent asks before it replaces a match" {
   expect notation.write(saved_match(tab)) == on_turn_13 and tab.is_visible("Keep my match")
 }
 
-type Deed = press_keys | wait | reload | leave | come_back | open_link | begin | miss_a_turn
+type Deed =
+  | press_keys
+  | wait
+  | reload
+  | leave
+  | come_back
+  | open_link
+  | miss_a_turn
+  | begin
+  | keep
+  | give_up
+
+const without_question: List<Deed> = [
+  :press_keys, :wait, :reload, :leave, :come_back, :open_link, :miss_a_turn, :begin,
+]
+
+// The question covers the page's own buttons.
+const behind_question: List<Deed> = [
+  :press_keys, :wait, :reload, :open_link, :miss_a_turn, :keep, :give_up, :give_up,
+]
 
 // Another tab takes a turn while this one is asleep, and so isn't told.
 fn miss_a_turn(tab: BrowserTab) {
@@ -101,21 +120,38 @@ fn take_step(tab: BrowserTab, deed: Deed) {
     :come_back => click_any_of(tab, ["New match", "Back to my match"])
     :open_link => tab.visit("/#piece-echo-first-{finished}")
     :begin => click_any_of(tab, ["New match", "Begin a new match"])
+    :keep => click_any_of(tab, ["Keep my match"])
+    :give_up => click_any_of(tab, ["Give it up"])
     :miss_a_turn => miss_a_turn(tab)
   }
 }
 
-test "whatever two tabs do, a saved move is lost only by beginning a new match" {
+// Every turn is two moves, so the second seat's first card is the third.
+fn has_been_played_in(contest: Contest) -> Bool {
+  computer_leads = contest.setup.opponent is not none and contest.setup.host == :second
+  contest.moves.size >= if computer_leads { 3 } else { 1 }
+}
+
+test "whatever two tabs do, a person's move is lost only by giving up the match that was asked about" {
   set_time_limit(120s)
   first = open_match(each(between_friends, "echo-second-10-"))
   tabs = [first, open_tab("/")]
   var rng = random.new(each(0..4))
+  var asked_about: List<Contest?> = [none, none]
   for _ in 0..40 {
-    (tab, deed) = (tabs[rng.below(2)], Deed.all[rng.below(Deed.all.size)])
+    which = rng.below(2)
+    tab = tabs[which]
+    deeds = if tab.is_visible("Give it up") { behind_question } else { without_question }
+    deed = deeds[rng.below(deeds.size)]
     before = saved_match(tab)
     take_step(tab, deed)
     after = saved_match(tab)
-    if deed == :begin and after.moves.is_empty() { continue }
-    expect after.setup == before.setup and after.moves.starts_with(before.moves)
+    if deed == :begin and tab.is_visible("Give it up") { asked_about[which] = before }
+
+    if deed == :give_up and asked_about[which] == before {
+      expect after.moves.is_empty() and after.setup.host != before.setup.host
+    } else if not (deed == :begin and after.moves.is_empty() and not has_been_played_in(before)) {
+      expect after.setup == before.setup and after.moves.starts_with(before.moves)
+    }
   }
 }
