@@ -37,6 +37,9 @@ It's written in Stet, whose pages are experimental. It has been tried only in Ch
   turns ahead, and Undertow four. For a play, that includes the turn being played.
 - The browser keeps one match, and every tab follows it. Only beginning a new match replaces it,
   though a browser that's killed may lose its last minute of moves.
+- A new match asks first, if the kept one is unfinished and a person has played a card in it. That
+  goes for a match that the browser couldn't save, too. The match waits for the answer, and keeping
+  it changes nothing. If another tab changes the save, the question closes and nothing is replaced.
 - A link holds a finished match, names its players Amber and Azure, and leaves the visitor's own
   match alone.
 
@@ -63,6 +66,10 @@ Each of these holds for every call that returns, and says where its proof stops.
 - **Replays.** A match is always just what its deal and its moves lead to, and replaying them gives
   the same match. So does reading back the text that it's saved or sent as. Storing that text, and
   putting it in a link, are only tested.
+- **Giving up.** When a tab holds an unfinished match that a person has played in, no screen can
+  save anything but that match and further moves, unless the question about that very match was
+  answered yes. This rests on Stet's experimental model of a page. That a tab holds the newest save,
+  what the question says, and that it isn't asked needlessly, are only tested.
 - **Whose move it is.** A person's move is refused on the computer's turn, and the computer never
   moves for a person. A save or a link that's been edited by hand can have any legal moves.
 - **The computer.** Each of its moves is allowed, and is the choice of the match's own opponent.
@@ -98,7 +105,8 @@ Each of these holds for every call that returns, and says where its proof stops.
   that are played, and the playback's first three. It also checks that the sound switch leaves
   only the room's echo, and that bars don't pile up while the browser holds the sound back. Nobody
   has judged the sound by ear.
-- In generated runs of two tabs, no saved move is lost except by beginning a new match.
+- In generated runs of two tabs, no person's move is lost except by giving up the match that was
+  asked about.
 - The sound fades however a match or a piece is left, and when it's turned off in another tab.
 - Saving, links, keys, touch, the playback's controls, who leads, and the page's words and shapes.
 
@@ -119,7 +127,7 @@ model of the rules is in model.tests, and has to stay apart from the code that i
 | What to show and say | scene, hints, narration, words, geometry |
 | Sound | music composes it, synth makes it, speaker plays it, and recording and wav save it |
 | State | session, preferences, keys, sharing |
-| Screens | app, welcome, board, recital, help |
+| Screens | app, welcome, board, recital, help, question |
 | Their parts | dial, tank, rows, card_face, prompt, shapes, roll, turn_table, top_bar |
 
 It uses Stet's look, icons, dialog, toasts, shortcuts and data_table. It leaves out tooltips, since

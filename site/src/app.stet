@@ -1,5 +1,6 @@
 // Chooses the screen: a piece from a link, the match at the table, or the first screen.
 import icons { Icon }
+import widgets/dialog
 import widgets/toasts
 
 import ./board { Board }
@@ -32,7 +33,11 @@ claim before session.save(next) {
   }
 }
 
-claim never uses Storage.set except [session.save, preferences.toggle_hints, preferences.toggle_mute]
+claim never uses Storage.set except [
+  session.save,
+  preferences.toggle_hints,
+  preferences.toggle_mute,
+]
 
 view Page() {
   <main
@@ -51,6 +56,7 @@ view Page() {
       <Welcome/>
     }
     <Help/>
+    <dialog.ConfirmDialog/>
     <toasts.ToastList/>
   </main>
 }

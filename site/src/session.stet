@@ -7,6 +7,7 @@ import ./game { Move, Seat }
 import ./music
 import ./notation
 import ./opponent { Opponent }
+import ./question
 import ./scene { Scene, preview_of, scene_on }
 import ./sharing
 import ./speaker { Speaker }
@@ -46,9 +47,25 @@ pub fn current_scene(contest: Contest) -> Scene {
   }
 }
 
+// A tab that's been asleep catches up first, so that it asks about the match that's saved now.
+pub fn start(opponent: Opponent?) {
+  @saved.read_again()
+  if @contest is some(current) and current.is_at_stake() {
+    ask_first(current, opponent)
+  } else {
+    begin(opponent)
+  }
+}
+
+action ask_first(current: Contest, opponent: Opponent?) {
+  skip if running
+
+  if await question.agrees_to_give_up(current) and @contest == current { begin(opponent) }
+}
+
 // Going second is a little easier, so the host does that first, and the players then take it in
 // turns.
-pub fn start(opponent: Opponent?) {
+fn begin(opponent: Opponent?) {
   host = @contest?.setup.host.other() else Seat.second
   setup = Setup { seed: u32(Random.below(1_000_000_000)), opponent, host }
   if advance_to(Contest(setup)) { @is_at_table = true }
@@ -100,7 +117,7 @@ pub fn choose(move: Move) {
 }
 
 task carry_on {
-  run while @is_at_table and not sharing.is_link
+  run while @is_at_table and not sharing.is_link and not ask_first.running
   restart on @contest
 
   current = @contest else return
@@ -136,6 +153,7 @@ fn save(next: Contest) {
 }
 
 fn follow_other_tab() {
+  ask_first.stop()
   @contest = notation.read(@saved.value) else return
   @is_following = true
   @has_just_ended = false
