@@ -112,10 +112,11 @@ def listen_to_a_match(browser, url):
     press_and_hear(browser, face("low F"), [LOW_F], at_least=0.03)
     press_and_hear(browser, face("low F"), [LOW_F], at_least=0.1)
 
-    # The F would ring for eight seconds, but only the room's echo, of four, outlasts the switch.
+    # The F would ring for eight seconds, and the room's echo for four more.
     browser.press("[aria-label=Sound]")
     browser.value("ear.moments.length = 0")
     browser.wait_for("ear.seconds() > 5", "five seconds to pass")
+    assert browser.value("ear.peakAt(0.7)") < 0.001, "the page rang on with the sound off"
     assert browser.value("ear.peakAt(4.8)") < 0.0001, "expected silence with the sound off"
 
     browser.press(face("high G"))
