@@ -66,6 +66,9 @@ fn peak_percent(samples: [F64]) -> Int {
 test "the saved audio has the match's notes at their times, and doesn't clip" with test_tabs {
   set_time_limit(300s)
   tab = open_match("echo-first-{finished}")
+
+  // The sound switch makes no difference to a recording.
+  if each(false, true) { tab.click("Sound") }
   tab.double_click("Save as audio")
   expect becomes_true(10m, () => not tab.downloads().is_empty())
   expect tab.downloads().size == 1 and tab.is_visible("Save as audio")

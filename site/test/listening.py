@@ -22,7 +22,7 @@ LOW_C, LOW_F, MIDDLE_A, HIGH_C = 0, 5, 21, 24
 
 
 class Browser:
-    """One tab of Chromium, driven through its debugging pipe."""
+    """Chromium, driven through its debugging pipe. Commands go to the tab in `session`."""
 
     def __init__(self, profile):
         program = os.environ.get("CHROME_PATH") or os.environ.get("CHROME")
@@ -38,8 +38,12 @@ class Browser:
         command = ["sh", "-c", redirect, "sh", program, *flags, f"--user-data-dir={profile}"]
         self.process = subprocess.Popen(command, stdin=subprocess.PIPE, stdout=subprocess.PIPE)
         self.sent, self.unread, self.session = 0, b"", {}
+
+    def open_tab(self):
+        self.session = {}
         target = self.call("Target.createTarget", url="about:blank")
         self.session = self.call("Target.attachToTarget", flatten=True, **target)
+        self.call("Page.enable")
 
     def call(self, method, **params):
         self.sent += 1
@@ -77,14 +81,20 @@ class Browser:
         for kind in ["mousePressed", "mouseReleased"]:
             self.call("Input.dispatchMouseEvent", type=kind, button="left", clickCount=1, **place)
 
+    def press_key(self, key):
+        for kind in ["keyDown", "keyUp"]:
+            self.call("Input.dispatchKeyEvent", type=kind, key=key)
+
     def close(self):
         self.process.terminate()
         self.process.wait()
 
 
 def open_match(browser, url, notation):
+    browser.call("Page.bringToFront")
     browser.call("Page.navigate", url=f"{url}/icon.svg")
     browser.wait_for("location.pathname == '/icon.svg'", "the icon")
+    browser.value("localStorage.clear()")
     browser.value(f"localStorage.setItem('match', JSON.stringify('{notation}'))")
     browser.call("Page.navigate", url=url)
     browser.press("h1")
@@ -97,6 +107,41 @@ def press_and_hear(browser, selector, heights, at_least):
     browser.press(selector)
     browser.wait_for(f"ear.has({heights}, {at_least})", f"to hear {heights} after {selector}")
     assert browser.value("ear.moments.every(moment => moment.peak < 1)"), "the sound clipped"
+
+
+def peak(browser, start, end):
+    """The peak between these times, in seconds since the latest press or change of the switch."""
+    browser.wait_for(f"ear.hasReached({end})", f"{end} seconds to pass")
+    return browser.value(f"ear.peak({start}, {end})")
+
+
+def press_switch(browser):
+    browser.press("[aria-label=Sound]")
+
+
+@contextlib.contextmanager
+def other_tab(browser, url):
+    """Opens a tab in front of the one that's listened to, and gives a way to press its switch."""
+    own = browser.session
+    browser.open_tab()
+    browser.call("Page.navigate", url=f"{url}/#piece-{FINISHED}")
+    browser.wait_for("!!document.querySelector('h1')", "the other tab")
+    other, browser.session = browser.session, own
+
+    def press_other_switch(_):
+        state = "document.querySelector('[aria-label=Sound]').ariaPressed"
+        before = browser.value(state)
+        browser.session = other
+        browser.call("Page.bringToFront")
+        press_switch(browser)
+        browser.session = own
+        browser.wait_for(f"{state} != '{before}'", "the switch to follow the other tab's")
+
+    yield press_other_switch
+    browser.session = other
+    browser.call("Page.close")
+    browser.session = own
+    browser.call("Page.bringToFront")
 
 
 def face(name):
@@ -118,7 +163,7 @@ def open_browser():
     with tempfile.TemporaryDirectory(ignore_cleanup_errors=True) as profile:
         browser = Browser(profile)
         try:
-            browser.call("Page.enable")
+            browser.open_tab()
             browser.call("Page.setBypassCSP", enabled=True)
             ear = Path(__file__).with_name("ear.js").read_text()
             browser.call("Page.addScriptToEvaluateOnNewDocument", source=ear)
