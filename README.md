@@ -42,6 +42,9 @@ It's written in Stet, whose pages are experimental. It has been tried only in Ch
   it changes nothing. If another tab changes the save, the question closes and nothing is replaced.
 - A link holds a finished match, names its players Amber and Azure, and leaves the visitor's own
   match alone.
+- Turning the sound off silences every tab within half a second, echo and all, and turning it on
+  brings nothing back. Pausing, seeking and leaving a screen let the echo die by itself. The switch
+  makes no difference to a saved recording.
 
 ## What's proved
 
@@ -88,7 +91,8 @@ Each of these holds for every call that returns, and says where its proof stops.
   it. While it's on, and once a press has woken the instrument, each tone that's sent gets there. A
   recording renders each bar once, in order. These rest on Stet's experimental model of a page, and
   don't cover code that uses the browser's audio by itself. That the screens send the right tones,
-  what the synthesizer makes of them, and where a bar is put in the recording, are only tested.
+  what the synthesizer makes of them, where a bar is put in the recording, and that the switch
+  silences what's already ringing, are only tested.
 
 ## What's only tested
 
@@ -100,14 +104,16 @@ Each of these holds for every call that returns, and says where its proof stops.
 - In a whole match on the page against each opponent, every move of the computer's is that
   opponent's choice. What it says that it held back agrees with the model.
 - A recording made in Chromium has all 24 notes at the right pitches and times, then the two bars in
-  which they fade, and doesn't clip in either ear.
+  which they fade, and doesn't clip in either ear, with the sound on or off.
 - site/test/live_sound.py listens to the built page's live output. It hears a card that's tried, two
-  that are played, and the playback's first three. It also checks that the sound switch leaves
-  only the room's echo, and that bars don't pile up while the browser holds the sound back. Nobody
-  has judged the sound by ear.
+  that are played, and the playback's first three. It also checks that bars don't pile up while the
+  browser holds the sound back. Nobody has judged the sound by ear.
+- That script and site/test/sound_switch.py turn the sound off by the button, by the key and from
+  another tab, over cards, a piece and their echoes. The peak is under 0.001 from half a second on,
+  there's no click, nothing comes back with the sound, and a new note has its full echo.
 - In generated runs of two tabs, no person's move is lost except by giving up the match that was
   asked about.
-- The sound fades however a match or a piece is left, and when it's turned off in another tab.
+- The notes fade however a match or a piece is left.
 - Saving, links, keys, touch, the playback's controls, who leads, and the page's words and shapes.
 
 ## What's checked as it runs

@@ -77,6 +77,7 @@ pub Listener is Speaker {
   fn wake(self) {}
   fn play(self, _tones: [Tone]) {}
   fn hush(self) {}
+  fn silence(self) {}
 }
 
 // The heights of all the tones that have been played in this voice.

@@ -41,7 +41,7 @@ pub fn render(played: List<Card>) -> AudioBuffer {
 
   bar_count = music.bar_count(played)
   mix = studio((bar_count - 1) * music.bar_ms + bar_and_echo_ms)
-  limiter = synth.build_limiter(mix)
+  limiter = synth.build_limiter(mix, mix.destination)
   impulse = synth.impulse_for(mix)
   for turn in 0..bar_count {
     @percent_done = 100 * turn / bar_count

@@ -15,6 +15,9 @@ pub port Speaker {
 
   // Fades out every tone that has been started, and leaves only the room's own echo.
   hush()
+
+  // Fades out everything that has been started, and its echo too.
+  silence()
 }
 
 pub fn sound(tones: [Tone]) {
@@ -25,10 +28,10 @@ pub fn sound(tones: [Tone]) {
 }
 
 // The switch is shared, so it may have been turned off in another tab.
-task hush_when_muted {
+task silence_when_muted {
   run while preferences.is_muted
 
-  Speaker.hush()
+  Speaker.silence()
 }
 
 pub data WebAudio {}
@@ -44,21 +47,36 @@ pub WebAudio is Speaker {
   }
 
   fn hush(self) { hush_rig() }
+  fn silence(self) { silence_rig() }
 }
 
-// Tones go through the fader, which `hush` turns down and replaces.
-data Rig { context: AudioContext, room: AudioNode, fader: GainNode }
+// Tones go through the fader, the room, the outlet and then the output. `hush` turns the fader down
+// and replaces it. `silence` does that to the outlet and all that feeds it, since a room can't be
+// emptied of its echo.
+data Rig {
+  context: AudioContext,
+  impulse: AudioBuffer,
+  fader: GainNode,
+  room: AudioNode,
+  outlet: GainNode,
+  output: AudioNode,
+}
 
 var rig: Rig? = none
 
 fn wake_rig() {
   if @rig is none and window.supports("AudioContext") {
     context = AudioContext()
-    room = synth.build_room(context, synth.impulse_for(context), synth.build_limiter(context))
-    @rig = Rig { context, room, fader: fader_into(context, room) }
+    @rig = build_rig(context, synth.impulse_for(context), fader_into(context, context.destination))
   }
 
   if @rig is some(rig) and rig.context.state != :running { resume(rig.context) }
+}
+
+fn build_rig(context: AudioContext, impulse: AudioBuffer, output: AudioNode) -> Rig {
+  outlet = fader_into(context, output)
+  room = synth.build_room(context, impulse, synth.build_limiter(context, outlet))
+  Rig { context, impulse, fader: fader_into(context, room), room, outlet, output }
 }
 
 action resume(context: AudioContext) {
@@ -68,9 +86,9 @@ action resume(context: AudioContext) {
   await context.resume() catch _ {}
 }
 
-fn fader_into(context: AudioContext, room: AudioNode) -> GainNode {
+fn fader_into(context: AudioContext, next: AudioNode) -> GainNode {
   fader = GainNode(context)
-  fader.connect(room)
+  fader.connect(next)
   fader
 }
 
@@ -99,4 +117,22 @@ fn hush_rig() {
     rig.fader.gain.set_target_at_time(0, rig.context.current_time, 0.06)
     rig.fader = fader_into(rig.context, rig.room)
   }
+}
+
+fn silence_rig() {
+  current = @rig else return
+  fade_and_unplug(current.context, current.outlet)
+  @rig = build_rig(current.context, current.impulse, current.output)
+}
+
+action fade_and_unplug(context: AudioContext, outlet: GainNode) {
+  overlap if running
+
+  // While the clock stands still, a fade would wait, and be heard when the sound resumes.
+  if context.state == :running {
+    outlet.gain.set_target_at_time(0, context.current_time, 0.025)
+    await sleep(400ms)
+  }
+
+  outlet.disconnect()
 }

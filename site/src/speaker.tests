@@ -27,7 +27,7 @@ test "turning the sound off silences what's ringing, and what comes after"
   tab = open_match(between_friends)
   tab.click("Sound")
   take_turn(tab, "low F", "high G")
-  expect Speaker.hush.calls.size == 1 and Speaker.play.calls.is_empty()
+  expect Speaker.silence.calls.size == 1 and Speaker.play.calls.is_empty()
   tab.click("Sound")
   play(tab, "middle A")
   expect heard(:strike) == [21]
@@ -54,7 +54,7 @@ test "whatever stops the playback or moves it also fades what's ringing"
   before = Speaker.hush.calls.size
   control = each("Pause", "Position", "Play again", "New match")
   if control == "Position" { tab.type(control, "9") } else { tab.click(control) }
-  expect Speaker.hush.calls.size == before + 1
+  expect Speaker.hush.calls.size == before + 1 and Speaker.silence.calls.is_empty()
 }
 
 test "the browser's Back button fades a link's piece" with test_tabs, Speaker = Listener {} {
@@ -81,9 +81,9 @@ test "turning the sound off in another tab fades what's ringing in this one"
     with test_tabs, Speaker = Listener {} {
   tab = open_match(between_friends)
   play(tab, "low F")
-  before = Speaker.hush.calls.size
+  expect Speaker.silence.calls.is_empty()
   tab.store(:local, "preferences", `{"is_muted":true}`)
-  expect tab.attribute("Sound", "aria-pressed") == "false" and Speaker.hush.calls.size == before + 1
+  expect tab.attribute("Sound", "aria-pressed") == "false" and Speaker.silence.calls.size == 1
 }
 
 test "a first key wakes the sound, as a first press does" with test_tabs, Speaker = Listener {} {
@@ -148,7 +148,7 @@ test "however a screen is left, its sound fades, and none starts until it's aske
   expect started >= 2
 
   leave(tab, way)
-  expect Speaker.hush.calls.size > hushed
+  expect Speaker.hush.calls.size > hushed and Speaker.silence.calls.is_empty()
   wait(5s)
   if way == :back { tab.forward() } else if way is :link | :broken_link { tab.back() }
   if tab.is_visible("Back to my match") { tab.click("Back to my match") }

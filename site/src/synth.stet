@@ -16,9 +16,9 @@ const reverb_seconds = 4.0
 const silence = 0.0001
 
 // Builds the last stage, which keeps a full chord from clipping. It returns the node to play into.
-pub fn build_limiter(context: BaseAudioContext) -> AudioNode {
+pub fn build_limiter(context: BaseAudioContext, output: AudioNode) -> AudioNode {
   limiter = DynamicsCompressorNode(context, threshold: -12, ratio: 8)
-  limiter.connect(context.destination)
+  limiter.connect(output)
   limiter
 }
 
