@@ -39,3 +39,11 @@ test "pressing things at random never breaks a match" {
   set_time_limit(120s)
   open_match(each(between_friends, "echo-second-10-")).run_random_steps(80)
 }
+
+test "your own hand is on the screen of a phone that's held sideways" {
+  set_time_limit(120s)
+  tab = open_match("echo-first-10-1a0a0b2c3c0a3a0a1b0b")
+  tab.resize(667, 375)
+  hand = tab.bounding_box(css("#hand-first"))
+  expect hand.y + hand.height <= 375.0
+}
