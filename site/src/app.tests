@@ -1,7 +1,8 @@
-import test_tabs { css, open_blank_tab }
+import random
+import test_tabs { BoundingBox, BrowserTab, css, open_blank_tab, wait }
 
 import ./page_helpers {
-  Listener, between_friends, face, finished, open_match, play, scores, take_turn,
+  Listener, between_friends, face, finished, open_match, play, read_dial, scores, take_turn,
 }
 import ./speaker { Speaker }
 
@@ -40,10 +41,72 @@ test "pressing things at random never breaks a match" {
   open_match(each(between_friends, "echo-second-10-")).run_random_steps(80)
 }
 
-test "your own hand is on the screen of a phone that's held sideways" {
+// Opens a match on a touch screen of this size. Cards are measured at rest, so nothing is animated.
+fn open_on_phone(saved: Str, width: Int, height: Int) -> BrowserTab {
+  _ = open_match(saved)
+  tab = open_blank_tab()
+  tab.add_touch_screen()
+  tab.set_reduced_motion(true)
+  tab.resize(width, height)
+  tab.visit("/")
+  tab
+}
+
+fn is_inside(inner: BoundingBox, outer: BoundingBox) -> Bool {
+  outer.x <= inner.x
+    and inner.x + inner.width <= outer.x + outer.width
+    and outer.y <= inner.y
+    and inner.y + inner.height <= outer.y + outer.height
+}
+
+// All that a turn needs is on the screen, unscrolled, uncovered and large enough to read.
+fn expect_whole_table(tab: BrowserTab, width: Int, height: Int) {
+  screen = BoundingBox { x: 0.0, y: 0.0, width: F64(width), height: F64(height) }
+  expect tab.bounding_box(css("html")).y == 0.0 and not tab.overflows_horizontally(css("html"))
+  parts = tab.bounding_boxes(css(".tools, .dial, .face, .score, .instruction, .prompt button"))
+  for i, part in parts {
+    expect is_inside(part, screen) and not parts[..i].any(other => other.overlaps(part))
+  }
+
+  print = tab.bounding_boxes(css(".face .turns, .face svg"))
+  expect tab.bounding_boxes(css(".face .turns, .face text")).all(box => box.height >= 12.0)
+  if tab.count(css(".hint")) == 0 { return }
+  for hint in tab.bounding_boxes(css(".hint")) {
+    expect is_inside(hint, screen) and not print.any(box => box.overlaps(hint))
+  }
+}
+
+test "a turn can be taken by touch on a phone that's held sideways, without scrolling" {
   set_time_limit(120s)
-  tab = open_match("echo-first-10-1a0a0b2c3c0a3a0a1b0b")
-  tab.resize(667, 375)
-  hand = tab.bounding_box(css("#hand-first"))
-  expect hand.y + hand.height <= 375.0
+  (width, height) = each((667, 375), (800, 380), (844, 390), (640, 360), (932, 430))
+  tab = open_on_phone("echo-first-10-1a0a0b2c3c0a3a0a1b0b", width, height)
+  expect_whole_table(tab, width, height)
+  expect scores(tab) == ["12", "17"] and tab.count(css(".face")) == 11
+  expect read_dial(tab) == ["C♯", "4", "F♯", "1", "A♭", "2"]
+  expect tab.is_visible("Your turn: pick a card to try it.")
+  for name in ["high E", "high E", "high D"] {
+    tab.tap(css(face(name)))
+    expect_whole_table(tab, width, height)
+  }
+
+  expect scores(tab) == ["16", "17"] and tab.is_visible("Turn 12 of 24")
+}
+
+test "a sideways phone shows the whole table at every step of a match" {
+  set_time_limit(240s)
+  (rival, width, height) = each(("friend", 667, 375), ("undertow", 800, 380))
+  tab = open_on_phone("{rival}-first-23-", width, height)
+  var rng = random.new(width)
+  while not tab.is_visible("Play again") {
+    expect_whole_table(tab, width, height)
+    if tab.count(css(".face:enabled")) == 0 {
+      wait(2s)
+    } else if tab.count(css("#market .face:enabled")) > 0 {
+      tab.press(["a", "s", "d"][rng.below(3)])
+    } else if tab.is_visible("Play it") {
+      tab.tap("Play it")
+    } else {
+      tab.press("{1 + rng.below(4)}")
+    }
+  }
 }
