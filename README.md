@@ -45,6 +45,9 @@ It's written in Stet, whose pages are experimental. It has been tried only in Ch
 - Turning the sound off silences every tab within half a second, echo and all, and turning it on
   brings nothing back. Pausing, seeking and leaving a screen let the echo die by itself. The switch
   makes no difference to a saved recording.
+- A phone that's held sideways shows the dial, every card, both scores and what to do without
+  scrolling. That layout is for any window that's wider than it's high, up to 1000 by 480. The strip
+  of notes and the key to the shapes are below.
 
 ## What's proved
 
@@ -114,6 +117,8 @@ Each of these holds for every call that returns, and says where its proof stops.
 - In generated runs of two tabs, no person's move is lost except by giving up the match that was
   asked about.
 - The notes fade however a match or a piece is left.
+- At five sideways sizes from 640 by 360 to 932 by 430, and through two whole matches, the table is
+  on the screen and no hint covers a card's pitch or turns. No real phone has been tried.
 - Saving, links, keys, touch, the playback's controls, who leads, and the page's words and shapes.
 
 ## What's checked as it runs

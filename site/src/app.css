@@ -26,3 +26,7 @@
 @media (max-width: 760px) {
   .room { --tank-size: max(15rem, 100dvh - 24.5rem); gap: 0.2rem; padding: 0.2rem 0.6rem 1rem }
 }
+
+@media (orientation: landscape) and (max-width: 1000px) and (max-height: 480px) {
+  .room { gap: 0; padding: 0.2rem 0.6rem 1rem }
+}

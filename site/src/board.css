@@ -33,3 +33,21 @@
     grid-template: "rival" "tank" "market" "own" "prompt" "strip" "key" / minmax(0, 1fr);
   }
 }
+
+/* On a phone that's held sideways, the dial and the rows each fill the height under the top bar. */
+@media (orientation: landscape) and (max-width: 1000px) and (max-height: 480px) {
+  .board {
+    --tank-size: min(100dvh - 3.2rem, 100vw - 21rem);
+    --card-height: calc((100dvh - 7rem) / 3 - 1.1rem);
+    grid-template:
+      "tank rival"
+      "tank market"
+      "tank own"
+      "tank prompt" 1fr
+      "strip strip"
+      "key key"
+      / var(--tank-size) minmax(0, 1fr);
+    gap: 0 0.5rem;
+  }
+  .tank { align-self: start }
+}

@@ -68,3 +68,17 @@ text {
   .register { display: none }
   .turns b { font-size: 0.9rem }
 }
+
+/* These cards are too small to share with a hint, so it stands on the top edge. */
+@media (orientation: landscape) and (max-width: 1000px) and (max-height: 480px) {
+  .face { padding: 0.2rem 0.2rem 0.15rem }
+  .face:enabled[aria-pressed="true"] { translate: 0 -0.2rem }
+  .register { display: none }
+  .turns b { font-size: 0.9rem }
+  .hint {
+    inset: auto -0.2rem calc(100% - 0.15rem) auto;
+    padding: 0 0.35rem;
+    font-size: 0.78rem;
+    line-height: 1;
+  }
+}

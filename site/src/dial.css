@@ -66,7 +66,8 @@ text { text-anchor: middle; dominant-baseline: central }
 @keyframes surface { from { opacity: 0 } }
 
 /* The dial is drawn at about half size on a phone, so its words and counters grow to make up for it. */
-@media (max-width: 760px) {
+@media (max-width: 760px),
+  (orientation: landscape) and (max-width: 1000px) and (max-height: 480px) {
   .place circle, .place text, .counter circle, .counter text { scale: 1.15 }
   .name { font-size: 46px }
   .theory, .net, .cost { font-size: 26px }

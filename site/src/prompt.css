@@ -16,3 +16,9 @@ button { flex: none; min-height: 2.6rem; background: var(--seat); color: var(--n
   .instruction { font-size: 1.05rem }
   .news { font-size: 0.82rem }
 }
+
+@media (orientation: landscape) and (max-width: 1000px) and (max-height: 480px) {
+  .prompt { gap: 0.5rem; min-height: 0; padding: 0.25rem 0.35rem 0 }
+  .instruction { font-size: 0.95rem; line-height: 1.2 }
+  .news { margin-top: 0.1rem; font-size: 0.75rem; line-height: 1.25 }
+}
