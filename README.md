@@ -49,6 +49,29 @@ It's written in Stet, whose pages are experimental. It has been tried only in Ch
   scrolling. That layout is for any window that's wider than it's high, up to 1000 by 480. The strip
   of notes and the key to the shapes are below.
 
+### The shelf, the record and second tries
+
+- Every match that ends goes on the shelf, "My pieces", and stays there until someone removes it. So
+  does a finished match that was already saved. Pieces with the same deal and moves are one piece,
+  which keeps its first entry.
+- Titles run "Piece 1", "Piece 2" and so on, and no number is used twice. A title of your own has up
+  to 40 characters, where an emoji or a letter with its accents is one. A longer one is refused.
+- "Remove" asks first. A removed piece comes back, under a new number, only if someone keeps its
+  link, or plays a second try to the very same end.
+- The shelf has the newest first, twenty to a page. The saved match waits while it's open.
+- "Keep this piece" shelves a link's piece, as Amber's and Azure's. Opening a link keeps nothing,
+  and a link has no title or label in it.
+- The record counts each finished match against a computer once, even if its piece was kept from a
+  link first, or has been removed. Second tries, links and matches with a friend never count.
+- A second try begins just before a play that a person made, in any piece but a link's. It's a new
+  match, in which the earlier plays count as played, so replacing it asks first.
+- Every tab shows the same shelf and record, and a change in one undoes no other piece's. If an open
+  piece is removed, its tab returns to the shelf.
+- No piece is dropped to make room. If a finished match can't be stored, the page says so, asks
+  before a new match replaces it, and tries again then and whenever the shelf changes.
+- A damaged piece is left out. Its number stays used, and its match stays in the record.
+- At 390 by 844, "Turn by turn" shows ten turns or more.
+
 ## What's proved
 
 Each of these holds for every call that returns, and says where its proof stops.
