@@ -1,3 +1,31 @@
 .turns { width: 54rem; max-width: calc(100vw - 1.5rem) }
 header { display: flex; align-items: center; justify-content: space-between; margin-bottom: 0.8rem }
 h2 { margin: 0; font-size: 1.5rem }
+
+/* On a phone, a turn takes two lines: who played what for how much, and then what it made. */
+@media (max-width: 760px) {
+  .turns { padding: 0.9rem }
+  header { margin-bottom: 0.2rem }
+  .turns :global(.table-order) { display: flex; align-items: center; gap: 0.5rem }
+  .turns :global(thead) { display: none }
+  .turns :global(:is(table, tbody)) { display: block }
+  .turns :global(tbody tr) {
+    display: grid;
+    grid-template-columns: 1.3rem 4.4rem minmax(0, 1fr) 2rem 4.2rem;
+    gap: 0 0.3rem;
+    align-items: center;
+    padding: 0.25rem 0;
+    border-bottom: 1px solid var(--line);
+  }
+  .turns :global(td) { display: block; height: auto; margin: 0; padding: 0; border: 0 }
+  .turns :global(:is(tr, td)::before) { content: none }
+  .turns :global(td[data-label="Turn"]) { color: var(--dim); text-align: start }
+  .turns :global(td[data-label="Made"]) {
+    grid-area: 2 / 2 / 3 / -1;
+    color: var(--dim);
+    font-size: 0.8rem;
+    line-height: 1.2;
+  }
+  .turns :global(td:is([data-label="Points"], [data-label="Total"])) { text-align: end }
+  .turns :global(td[data-label="Total"]::before) { all: unset; content: "Total " / ""; color: var(--dim) }
+}

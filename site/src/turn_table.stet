@@ -41,14 +41,16 @@ pub view TurnsButton(contest: Contest) {
 
 view TurnTable(contest: Contest) {
   live columns = [
-    data_table.column("turn", "Turn", width: 72, numeric: true),
-    data_table.column("player", "Player", width: 130),
-    data_table.column("note", "Note", sortable: false, width: 110),
-    data_table.column("made", "Made", width: 290),
-    data_table.column("points", "Points", width: 90, numeric: true),
-    data_table.column("total", "Total", width: 90, numeric: true),
+    data_table.column("turn", "Turn", numeric: true),
+    data_table.column("player", "Player"),
+    data_table.column("note", "Note", sortable: false),
+    data_table.column("made", "Made", cell_class: "wrap"),
+    data_table.column("points", "Points", numeric: true),
+    data_table.column("total", "Total", numeric: true),
   ]
-  live table = data_table.table(rows_of(contest), row => "{row.turn}", @columns, is_paged: false)
+
+  // One page holds all the turns.
+  live table = data_table.table(rows_of(contest), row => "{row.turn}", @columns)
 
   <data_table.Table table={@table} label="Turns">
     view cell(row, field) {

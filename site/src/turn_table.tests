@@ -26,3 +26,15 @@ test "a total below zero is shown as one, in the result and in the table" {
   tab.click("Turn by turn")
   expect tab.texts(css("tbody td")).last() == "−10"
 }
+
+test "an upright phone shows ten turns or more, with nothing cut off" {
+  set_time_limit(120s)
+  tab = open_match(each("undertow-first-{finished}", "friend-first-1-{"0a".repeat(22)}0z0z"))
+  tab.resize(390, 844)
+  tab.click("Turn by turn")
+  frame = tab.bounding_box(css("dialog"))
+  bottom = frame.y + frame.height
+  expect tab.bounding_boxes(css("tbody tr")).count(row => row.y + row.height <= bottom) >= 10
+  expect frame.y >= 0.0 and bottom <= 844.0 and tab.count(css("tbody tr")) == 24
+  expect not tab.overflows_horizontally(css("dialog, dialog div:has(> table), td"))
+}
