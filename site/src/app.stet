@@ -64,7 +64,7 @@ view Page() {
 view OwnMatch(contest: Contest) {
   <Room key={contest.setup} contest={contest} on.leave={session.leave_table()}>
     if contest.game.phase() == :over {
-      <Recital contest={contest} starts_playing={session.has_just_ended}>
+      <Recital contest={contest} starts_playing={session.has_just_ended} is_link={false}>
         <button on.click={session.start(contest.setup.opponent)}>
           <Icon name={icons.repeat}/>"Play again"
         </button>
@@ -83,7 +83,7 @@ view LinkedPiece() {
 
   if sharing.linked_piece is some(contest) {
     <Room key={contest} contest={contest} on.leave={leave()}>
-      <Recital contest={contest} starts_playing={false}>
+      <Recital contest={contest} starts_playing={false} is_link={true}>
         <button on.click={leave()}>"Make your own"</button>
       </Recital>
     </Room>
@@ -108,7 +108,7 @@ view Room(contest: Contest, on.leave, children: view()) {
     class.host-second={contest.setup.host == :second}
     on.mount={Window.scroll("html", 0, 0)}
   >
-    <TopBar game={contest.game} on.leave={on.leave()}/>
+    <TopBar contest={contest} on.leave={on.leave()}/>
     children()
   </div>
 }

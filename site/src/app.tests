@@ -2,7 +2,8 @@ import random
 import test_tabs { BoundingBox, BrowserTab, css, open_blank_tab, wait }
 
 import ./page_helpers {
-  Listener, between_friends, face, finished, open_match, play, read_dial, scores, take_turn,
+  Listener, between_friends, face, finished, on_turn_13, open_match, play, read_dial, scores,
+  take_turn,
 }
 import ./speaker { Speaker }
 
@@ -10,7 +11,9 @@ with test_tabs, Speaker = Listener {}
 
 test "every screen fits a narrow phone" {
   set_time_limit(120s)
-  tab = open_match(each("", between_friends + "0c3b", "undertow-second-{finished}"))
+  tab = open_match(
+    each("", between_friends + "0c3b", "{on_turn_13}-52", "undertow-second-{finished}")
+  )
   tab.resize(340, 640)
   expect not tab.overflows_horizontally(css("html"))
 }
@@ -90,6 +93,14 @@ test "a turn can be taken by touch on a phone that's held sideways, without scro
   }
 
   expect scores(tab) == ["16", "17"] and tab.is_visible("Turn 12 of 24")
+}
+
+test "a second try's label leaves a sideways phone the whole table" {
+  set_time_limit(120s)
+  (width, height) = each((667, 375), (770, 360))
+  tab = open_on_phone("{on_turn_13}-52", width, height)
+  expect_whole_table(tab, width, height)
+  expect tab.is_visible("Second try")
 }
 
 test "a sideways phone shows the whole table at every step of a match" {

@@ -2,8 +2,9 @@
 import ./game { Game, Move, Seat, seat_on }
 import ./opponent { Opponent }
 
-// The host is whoever started the match. With no opponent, a friend has the other seat.
-pub data Setup { seed: u32, opponent: Opponent?, host: Seat }
+// The host is whoever started the match. With no opponent, a friend has the other seat. Only a
+// second try has a `try_id`, which tells it from other tries at the same piece.
+pub data Setup { seed: u32, opponent: Opponent?, host: Seat, try_id: u32? = none }
 
 pub type Contest {
   pub readonly setup: Setup,
@@ -13,6 +14,8 @@ pub type Contest {
   // Only the deal and the moves are saved or sent, so the game has to be just what they lead to.
   claim @game == game_after(@setup.seed, @moves)
   claim are_allowed(@setup.seed, @moves)
+  // Every turn is two moves: its play, and its draft or close.
+  claim @moves.size == @game.played.size + @game.turn
 
 spec fn game_after(seed: u32, moves: [Move]) -> Game {
   move = moves.last() else return Game.deal(seed)
@@ -48,6 +51,18 @@ pub fn Contest.replay(setup: Setup, moves: [Move]) -> Contest? {
 pub proof fn every_match_replays(contest: Contest) {
   claim Contest.replay(contest.setup, contest.moves) == contest
 }
+
+// A new match that stands just where this one did before a turn's play.
+pub fn Contest.second_try(self, turn: Size, try_id: u32) -> Contest {
+  require turn < @game.played.size and @setup.is_person(seat_on(turn))
+  claim result.setup == Setup { ..@setup, try_id } and result.moves == @moves[..2 * turn]
+  claim result.game == game_after(@setup.seed, @moves[..2 * turn])
+  claim result.game.turn == turn and result.game.phase() == :playing and result.awaits_person()
+
+  Contest.replay(Setup { ..@setup, try_id }, @moves[..2 * turn]) else panic("a match replays")
+}
+
+pub fn Setup.is_second_try(self) -> Bool { @try_id is not none }
 
 pub fn Setup.is_person(self, seat: Seat) -> Bool { seat == @host or @opponent is none }
 

@@ -1,6 +1,7 @@
 // A match as one short line of text, to keep in the browser or put in a link. It has only the deal
 // and the moves, as in "echo-second-4711-2a0c". Reading it plays those moves by the rules, so no
-// text can make a position or a score that a real match couldn't reach.
+// text can make a position or a score that a real match couldn't reach. A second try has its id
+// as a fifth part.
 import ./contest { Contest, Setup }
 import ./game { Move, Seat }
 import ./opponent { Opponent }
@@ -9,15 +10,20 @@ const friend = "friend"
 
 pub fn write(contest: Contest) -> Text {
   setup = contest.setup
-  "{setup.opponent?.name else friend}-{setup.host.name}-{setup.seed}-{write_moves(contest.moves)}"
+  text =
+    "{setup.opponent?.name else friend}-{setup.host.name}-{setup.seed}-{write_moves(contest.moves)}"
+  if setup.try_id is some(id) { "{text}-{id}" } else { text }
 }
 
 pub fn read(text: Str) -> Contest? {
-  [rival, host, seed, symbols] = text.split('-').list() else return none
+  parts = text.split('-').list()
+  [rival, host, seed, symbols, ..] = parts else return none
+  if parts.size > 5 { return none }
   opponent = Opponent.from_name(rival)
   if opponent is none and rival != friend { return none }
 
-  setup = Setup { seed: try u32.of(try seed.to_int()), opponent, host: try Seat.from_name(host) }
+  try_id = if parts.size == 5 { some(try read_number(parts[4])) } else { none }
+  setup = Setup { seed: try read_number(seed), opponent, host: try Seat.from_name(host), try_id }
   Contest.replay(setup, try read_moves(symbols))
 }
 
@@ -29,6 +35,8 @@ pub proof fn every_match_reads_back(contest: Contest) {
   prove read_moves(symbols) == contest.moves
   prove not symbols.has('-')
 }
+
+fn read_number(digits: Str) -> u32? { u32.of(try digits.to_int()) }
 
 fn write_moves(moves: [Move]) -> Text {
   claim result.bytes == moves.map(move => symbol_of(move))

@@ -22,3 +22,8 @@ test "text that's damaged, or that breaks the rules, is refused" {
   expect read(each("echo-first-4294967296-", "echo-first-1-4", "echo-first-1-♯")) is none
   expect read(each("echo-first-1-a", "echo-first-1-00", "echo-first-1-0z")) is none
 }
+
+test "a second try's id is a fifth part, and nothing else may be" {
+  expect read("echo-second-4711-2a0c-52")?.setup.try_id == 52
+  expect read("echo-second-4711-2a0c-{each("", "x", "52-1", "4294967296")}") is none
+}

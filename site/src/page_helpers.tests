@@ -34,6 +34,16 @@ pub fn saved_match(tab: BrowserTab) -> Contest {
   notation.read(quoted.replace("\"", "")) else panic("what was saved can't be read")
 }
 
+pub fn saved_text(tab: BrowserTab) -> Text { notation.write(saved_match(tab)) }
+
+pub fn questions(tab: BrowserTab) -> List<Text> { tab.texts(css("dialog.confirm h2")) }
+
+// Presses a turn's "Try again from here", once "Turn by turn" is open.
+pub fn try_from(tab: BrowserTab, turn: Int) { tab.click(css("[aria-description='Turn {turn}']")) }
+
+// The turns that offer a second try, once "Turn by turn" is open.
+pub fn turns_to_try(tab: BrowserTab) -> List<Text> { tab.texts(css("tr:has(.try) td:first-child")) }
+
 // The selector of the card with this name, wherever it is.
 pub fn face(name: Str) -> Text { ".face[aria-label^='{name},']" }
 

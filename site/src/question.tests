@@ -1,18 +1,13 @@
 import json
 import test_tabs { BrowserTab, css, open_tab, wait }
 
-import ./notation
 import ./page_helpers {
   Listener, all_but_the_last_turn, between_friends, finished, on_turn_13, open_match, play,
-  read_dial, saved_match, scores,
+  questions, read_dial, saved_match, saved_text, scores,
 }
 import ./speaker { Speaker }
 
 with test_tabs, Speaker = Listener {}
-
-fn saved_text(tab: BrowserTab) -> Text { notation.write(saved_match(tab)) }
-
-fn questions(tab: BrowserTab) -> List<Text> { tab.texts(css("dialog h2")) }
 
 fn begin_against(tab: BrowserTab, opponent: Str) {
   tab.click("New match")

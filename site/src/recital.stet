@@ -15,7 +15,7 @@ import ./turn_table { TurnsButton }
 import ./words { with_minus }
 
 // The children are the buttons for what to do next.
-pub view Recital(contest: Contest, starts_playing: Bool, children: view()) {
+pub view Recital(contest: Contest, starts_playing: Bool, is_link: Bool, children: view()) {
   var is_playing = starts_playing
   var seek_count = 0
 
@@ -77,7 +77,7 @@ pub view Recital(contest: Contest, starts_playing: Bool, children: view()) {
     </section>
     <div class="next">
       children()
-      <TurnsButton contest={contest}/>
+      <TurnsButton contest={contest} is_link={is_link}/>
       <LinkButton contest={contest}/>
       <SaveButton played={contest.game.played}/>
     </div>

@@ -50,25 +50,36 @@ pub fn current_scene(contest: Contest) -> Scene {
 // A tab that's been asleep catches up first, so that it asks about the match that's saved now.
 pub fn start(opponent: Opponent?) {
   @saved.read_again()
+
+  // Going second is a little easier, so the host does that first, and the players then take it in
+  // turns.
+  host = @contest?.setup.host.other() else Seat.second
+  replace_with(Contest(Setup { seed: random_id(), opponent, host }))
+}
+
+pub fn try_again(original: Contest, turn: Size) {
+  @saved.read_again()
+  replace_with(original.second_try(turn, random_id()))
+}
+
+fn random_id() -> u32 { u32(Random.below(1_000_000_000)) }
+
+fn replace_with(next: Contest) {
   if @contest is some(current) and current.is_at_stake() {
-    ask_first(current, opponent)
+    ask_first(current, next)
   } else {
-    begin(opponent)
+    begin(next)
   }
 }
 
-action ask_first(current: Contest, opponent: Opponent?) {
+action ask_first(current: Contest, next: Contest) {
   skip if running
 
-  if await question.agrees_to_give_up(current) and @contest == current { begin(opponent) }
+  if await question.agrees_to_give_up(current) and @contest == current { begin(next) }
 }
 
-// Going second is a little easier, so the host does that first, and the players then take it in
-// turns.
-fn begin(opponent: Opponent?) {
-  host = @contest?.setup.host.other() else Seat.second
-  setup = Setup { seed: u32(Random.below(1_000_000_000)), opponent, host }
-  if advance_to(Contest(setup)) { @is_at_table = true }
+fn begin(next: Contest) {
+  if advance_to(next) { @is_at_table = true }
 }
 
 pub fn leave_table() { @is_at_table = false }

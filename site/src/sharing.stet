@@ -16,8 +16,14 @@ pub live linked_piece = read_piece(router.fragment())
 // Whoever opens a link didn't play the match, so neither seat is shown as theirs.
 fn read_piece(fragment: Str) -> Contest? {
   sent = try notation.read(try fragment.strip_prefix(prefix))
-  if sent.game.phase() != :over { return none }
+  if sent.game.phase() != :over or sent.setup.is_second_try() { return none }
   Contest.replay(Setup { ..sent.setup, opponent: none }, sent.moves)
+}
+
+// A link doesn't say that its match was a second try.
+fn write_piece(contest: Contest) -> Text {
+  sent = Contest.replay(Setup { ..contest.setup, try_id: none }, contest.moves)
+  "{prefix}{notation.write(sent else panic("a match replays"))}"
 }
 
 pub fn close_link() { router.push("#") }
@@ -29,7 +35,7 @@ pub view LinkButton(contest: Contest) {
 action copy_link(contest: Contest) {
   skip if running
 
-  link = "{window.location.origin}{window.location.pathname}#{prefix}{notation.write(contest)}"
+  link = "{window.location.origin}{window.location.pathname}#{write_piece(contest)}"
   if await Clipboard.write(link) {
     toasts.show("Copied. Anyone with the link can hear this piece.", kind: :success)
   } else {

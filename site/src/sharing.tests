@@ -46,9 +46,10 @@ test "nothing that's done on a link's screen changes the visitor's own match" {
   expect tab.count(css(".note")) == own.game.played.size and tab.is_visible("Turn 3 of 24")
 }
 
-test "a link that's been cut short says so" {
+test "a link that's been cut short or added to says so" {
   one_short = "echo-first-10-{all_but_the_last_turn}1"
-  tab = open_tab("/#piece-{each("echo-first-10-1a0a0b", "echo-fi", one_short)}")
+  too_long = "echo-first-{finished}-52"
+  tab = open_tab("/#piece-{each("echo-first-10-1a0a0b", "echo-fi", one_short, too_long)}")
   expect tab.is_visible("This link has no piece in it")
   tab.click("Make your own")
   expect tab.is_visible("Begin")

@@ -1,15 +1,19 @@
 import icons { Icon }
 
-import ./game { Game, turn_count }
+import ./contest { Contest }
+import ./game { turn_count }
 import ./help
 import ./preferences
 
-pub view TopBar(game: Game, on.leave) {
-  live is_under_way = game.phase() != :over
+pub view TopBar(contest: Contest, on.leave) {
+  live is_under_way = contest.game.phase() != :over
 
   <header>
     <h1>"Cards in the Cistern"</h1>
-    if @is_under_way { <p class="turn">"Turn {game.turn + 1} of {turn_count}"</p> }
+    <div class="standing">
+      if @is_under_way { <p class="turn">"Turn {contest.game.turn + 1} of {turn_count}"</p> }
+      if contest.setup.is_second_try() { <span class="badge primary">"Second try"</span> }
+    </div>
     <div class="tools">
       <Tool
         label="Sound"

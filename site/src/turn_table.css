@@ -1,4 +1,4 @@
-.turns { width: 54rem; max-width: calc(100vw - 1.5rem) }
+.turns { width: 60rem; max-width: calc(100vw - 1.5rem) }
 header { display: flex; align-items: center; justify-content: space-between; margin-bottom: 0.8rem }
 h2 { margin: 0; font-size: 1.5rem }
 
@@ -11,7 +11,7 @@ h2 { margin: 0; font-size: 1.5rem }
   .turns :global(:is(table, tbody)) { display: block }
   .turns :global(tbody tr) {
     display: grid;
-    grid-template-columns: 1.3rem 4.4rem minmax(0, 1fr) 2rem 4.2rem;
+    grid-template-columns: 1.3rem 4.4rem minmax(0, 1fr) 4rem 4.2rem;
     gap: 0 0.3rem;
     align-items: center;
     padding: 0.25rem 0;
@@ -26,6 +26,10 @@ h2 { margin: 0; font-size: 1.5rem }
     font-size: 0.8rem;
     line-height: 1.2;
   }
+  .turns :global(tr:has(.try) td[data-label="Made"]) { grid-column-end: 4 }
+  .turns :global(td:has(.try)) { grid-area: 2 / 4 / 3 / -1; justify-self: end }
+  .turns :global(td[data-label="Second try"]:not(:has(.try))) { display: none }
+  .try { min-height: 2rem; padding-inline: 0.4rem; font-size: 0.8rem }
   .turns :global(td:is([data-label="Points"], [data-label="Total"])) { text-align: end }
   .turns :global(td[data-label="Total"]::before) { all: unset; content: "Total " / ""; color: var(--dim) }
 }

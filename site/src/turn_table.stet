@@ -7,6 +7,7 @@ import widgets/dialog
 import ./contest { Contest }
 import ./game { seat_on, total }
 import ./narration
+import ./session
 import ./words { signed, with_minus }
 
 data TurnRow { turn: Int, player: Text, note: Text, made: Text, points: Int, total: Int }
@@ -24,7 +25,8 @@ fn rows_of(contest: Contest) -> List<TurnRow> {
   })
 }
 
-pub view TurnsButton(contest: Contest) {
+// Whoever has a link didn't play its match, and so is offered no second try.
+pub view TurnsButton(contest: Contest, is_link: Bool) {
   var is_open = false
 
   <button on.click={@is_open = true}><Icon name={icons.list}/>"Turn by turn"</button>
@@ -34,12 +36,12 @@ pub view TurnsButton(contest: Contest) {
         <h2>"Turn by turn"</h2>
         <button on.click={@is_open = false}>"Close"</button>
       </header>
-      <TurnTable contest={contest}/>
+      <TurnTable contest={contest} is_link={is_link}/>
     </dialog.Dialog>
   }
 }
 
-view TurnTable(contest: Contest) {
+view TurnTable(contest: Contest, is_link: Bool) {
   live columns = [
     data_table.column("turn", "Turn", numeric: true),
     data_table.column("player", "Player"),
@@ -47,6 +49,7 @@ view TurnTable(contest: Contest) {
     data_table.column("made", "Made", cell_class: "wrap"),
     data_table.column("points", "Points", numeric: true),
     data_table.column("total", "Total", numeric: true),
+    data_table.Column { ..data_table.actions_column("Second try", width: 170), hidden: is_link },
   ]
 
   // One page holds all the turns.
@@ -57,8 +60,21 @@ view TurnTable(contest: Contest) {
       match field {
         "points" => "{signed(row.points)}"
         "total" => "{with_minus(row.total)}"
+        "actions" => <TryButton contest={contest} turn={row.turn - 1}/>
         else => "{@table.cell_text(row, field)}"
       }
     }
   </data_table.Table>
+}
+
+view TryButton(contest: Contest, turn: Size) {
+  if contest.setup.is_person(seat_on(turn)) {
+    <button
+      class="small try"
+      aria-description="Turn {turn + 1}"
+      on.click={session.try_again(contest, turn)}
+    >
+      "Try again from here"
+    </button>
+  }
 }
