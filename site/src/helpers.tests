@@ -1,4 +1,6 @@
 import ./cards { Card, full_deck }
+import ./contest { Contest }
+import ./notation
 
 // Reads a card by its name, such as "low C".
 pub fn card(name: Str) -> Card {
@@ -9,4 +11,9 @@ pub fn card(name: Str) -> Card {
 pub fn cards_named(names: Str) -> List<Card> {
   if names.is_empty() { return [] }
   names.split(',').list().map(name => card(name.trim()))
+}
+
+// A finished match in which each player always takes the first card.
+pub fn plain_match(players: Str, seed: Int) -> Contest {
+  notation.read("{players}-{seed}-{"0a".repeat(22)}0z0z") else panic("it wasn't read")
 }

@@ -8,14 +8,25 @@ import ./opponent { Opponent }
 
 const friend = "friend"
 
-pub fn write(contest: Contest) -> Text {
-  setup = contest.setup
-  text =
-    "{setup.opponent?.name else friend}-{setup.host.name}-{setup.seed}-{write_moves(contest.moves)}"
-  if setup.try_id is some(id) { "{text}-{id}" } else { text }
+// What the text holds, before the rules have judged it. Replaying takes far longer than parsing.
+pub data Transcript { setup: Setup, moves: List<Move> }
+
+pub fn Transcript.of(contest: Contest) -> Transcript {
+  Transcript { setup: contest.setup, moves: contest.moves }
 }
 
-pub fn read(text: Str) -> Contest? {
+pub fn Transcript.replay(self) -> Contest? { Contest.replay(@setup, @moves) }
+
+pub fn write(contest: Contest) -> Text { Transcript.of(contest).text() }
+pub fn read(text: Str) -> Contest? { (try Transcript.parse(text)).replay() }
+
+pub fn Transcript.text(self) -> Text {
+  text =
+    "{@setup.opponent?.name else friend}-{@setup.host.name}-{@setup.seed}-{write_moves(@moves)}"
+  if @setup.try_id is some(id) { "{text}-{id}" } else { text }
+}
+
+pub fn Transcript.parse(text: Str) -> Transcript? {
   parts = text.split('-').list()
   [rival, host, seed, symbols, ..] = parts else return none
   if parts.size > 5 { return none }
@@ -24,7 +35,7 @@ pub fn read(text: Str) -> Contest? {
 
   try_id = if parts.size == 5 { some(try read_number(parts[4])) } else { none }
   setup = Setup { seed: try read_number(seed), opponent, host: try Seat.from_name(host), try_id }
-  Contest.replay(setup, try read_moves(symbols))
+  Transcript { setup, moves: try read_moves(symbols) }
 }
 
 // A save or a link gives back the match that was written.

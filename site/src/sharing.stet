@@ -5,7 +5,7 @@ import router
 import widgets/toasts
 
 import ./contest { Contest, Setup }
-import ./notation
+import ./notation { Transcript }
 
 const prefix = "piece-"
 
@@ -22,8 +22,8 @@ fn read_piece(fragment: Str) -> Contest? {
 
 // A link doesn't say that its match was a second try.
 fn write_piece(contest: Contest) -> Text {
-  sent = Contest.replay(Setup { ..contest.setup, try_id: none }, contest.moves)
-  "{prefix}{notation.write(sent else panic("a match replays"))}"
+  sent = Transcript { setup: Setup { ..contest.setup, try_id: none }, moves: contest.moves }
+  "{prefix}{sent.text()}"
 }
 
 pub fn close_link() { router.push("#") }

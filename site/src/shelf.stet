@@ -1,0 +1,107 @@
+// The shelf's rules. Each match that ends, and each link that's kept, gets one entry. An entry is
+// only ever added or changed by itself, so one tab's change can't undo another's.
+import codec
+import sha256 { sha256 }
+
+import ./contest { Contest, Setup }
+import ./game { Move }
+import ./notation { Transcript }
+
+// The part of an entry that never changes. It outlasts the piece, so that a number is never used
+// again, and a match is never shelved again.
+pub data Receipt { number: Int, fingerprint: Text }
+
+pub data Piece { key receipt: Receipt, transcript: Transcript, is_link: Bool }
+
+// An entry has no piece if that was removed, is damaged, or was on the shelf already.
+pub data Entry { receipt: Receipt, piece: Piece? }
+
+// This tells one match from another, and shows whether a stored one has been damaged.
+pub fn fingerprint(transcript: Transcript, is_link: Bool) -> Text {
+  codec.hex(sha256("{transcript.text()} {is_link}")[..10])
+}
+
+pub fn Piece.title(self) -> Text { "Piece {@receipt.number}" }
+
+// Pieces with the same deal and moves are one piece, whoever played them.
+pub fn are_one_piece(one: Transcript, other: Transcript) -> Bool {
+  one.setup.seed == other.setup.seed and one.moves == other.moves
+}
+
+// What the shelf shows. Two tabs may each have stored one piece at the same instant, and then the
+// lower number is its first entry.
+pub fn pieces_in(entries: [Entry]) -> List<Piece> {
+  claim every piece in result {
+    any entry in entries { entry.piece == piece }
+  }
+
+  claim every entry in entries {
+    if entry.piece is some(stored) {
+      any piece in result { are_one_piece(piece.transcript, stored.transcript) }
+    }
+  }
+
+  claim every later in 0..result.size {
+    every earlier in 0..later {
+      result[earlier].receipt.number >= result[later].receipt.number
+        and not are_one_piece(result[earlier].transcript, result[later].transcript)
+    }
+  }
+
+  var pieces = List<Piece>(), seen = Set<(u32, List<Move>)>()
+  for piece in entries.filter_map(entry => entry.piece).sorted_by(piece => piece.receipt.number) {
+    identity = (piece.transcript.setup.seed, piece.transcript.moves)
+    if not seen.has(identity) { pieces.push(piece) }
+    seen.add(identity)
+  }
+
+  pieces.reversed()
+}
+
+pub fn find_piece(entries: [Entry], transcript: Transcript) -> Piece? {
+  claim (result is none) == every entry in entries {
+    if entry.piece is some(piece) { not are_one_piece(piece.transcript, transcript) }
+  }
+
+  for entry in entries {
+    if entry.piece is some(piece) and are_one_piece(piece.transcript, transcript) { return piece }
+  }
+
+  none
+}
+
+pub fn has_receipt(entries: [Entry], contest: Contest) -> Bool {
+  wanted = fingerprint(Transcript.of(contest), false)
+  entries.any(entry => entry.receipt.fingerprint == wanted)
+}
+
+// The entry to add for a match that has ended. It's none if the match has had one.
+pub fn entry_for_match(entries: [Entry], contest: Contest) -> Entry? {
+  require contest.game.phase() == :over
+  claim (result is none) == has_receipt(entries, contest)
+  claim if result is some(entry) {
+    has_receipt([entry], contest)
+      and (entry.piece is none) == (find_piece(entries, Transcript.of(contest)) is not none)
+  }
+
+  claim if result?.piece is some(piece) {
+    piece.transcript.replay() == contest
+      and not piece.is_link
+      and every other in entries { other.receipt.number < piece.receipt.number }
+  }
+
+  if has_receipt(entries, contest) { return none }
+  transcript = Transcript.of(contest)
+  first = find_piece(entries, transcript)
+  receipt = Receipt {
+    number: first?.receipt.number else next_number(entries),
+    fingerprint: fingerprint(transcript, false),
+  }
+
+  if first is not none { return Entry { receipt, piece: none } }
+  Entry { receipt, piece: Piece { receipt, transcript, is_link: false } }
+}
+
+fn next_number(entries: [Entry]) -> Int {
+  (entries.map(entry => entry.receipt.number).max() else 0) + 1
+}

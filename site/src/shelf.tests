@@ -1,0 +1,34 @@
+import ./helpers { plain_match }
+
+fn entries_after(contests: [Contest]) -> List<Entry> {
+  var entries = List<Entry>()
+  for contest in contests {
+    if entry_for_match(entries, contest) is some(entry) { entries.push(entry) }
+  }
+
+  entries
+}
+
+fn listing(entries: [Entry]) -> List<Text> {
+  pieces_in(entries).map(piece => "{piece.title()}: {piece.transcript.setup.seed}")
+}
+
+test "pieces are numbered as they end, and listed newest first however they're stored" {
+  entries = entries_after([7, 3, 5].map(seed => plain_match("echo-first", seed)))
+  expect listing(each(entries, entries.reversed())) == ["Piece 3: 5", "Piece 2: 3", "Piece 1: 7"]
+  expect listing([]).is_empty()
+}
+
+test "the same deal and moves keep their first entry, and use up no number" {
+  first = plain_match("echo-first", 7)
+  entries =
+    entries_after([first, first, plain_match("friend-second", 7), plain_match("echo-first", 8)])
+  expect entries.size == 3 and listing(entries) == ["Piece 2: 8", "Piece 1: 7"]
+  expect pieces_in(entries)[1].transcript.replay() == first
+}
+
+test "a piece that two tabs stored at once shows once, under the lower number" {
+  one = entries_after([plain_match("echo-first", 7)])
+  other = entries_after([plain_match("echo-first", 8), plain_match("friend-first", 7)])
+  expect listing([other[1], one[0]]) == ["Piece 1: 7"]
+}

@@ -1,0 +1,42 @@
+// An entry as the browser keeps it: its receipt is the key, and its piece is the value. So removing
+// a piece needs no room, and damage to one leaves its receipt whole.
+import json { Json }
+
+import ./notation { Transcript }
+import ./shelf { Entry, Piece, Receipt, fingerprint }
+
+pub const prefix = "piece/"
+
+data Stored { played: Text, is_link: Bool }
+Stored is Json { is_saved = true }
+
+pub fn key_of(receipt: Receipt) -> Text { "{prefix}{receipt.number}/{receipt.fingerprint}" }
+
+pub fn value_of(piece: Piece?) -> Text {
+  kept = piece else return "null"
+  json.encode(Stored { played: kept.transcript.text(), is_link: kept.is_link })
+}
+
+pub fn read(key: Str, value: Str) -> Entry? {
+  receipt = try read_receipt(key)
+  Entry { receipt, piece: read_piece(receipt, value) }
+}
+
+fn read_receipt(key: Str) -> Receipt? {
+  claim if result is some(receipt) { key_of(receipt) == key }
+
+  [number, mark] = (try key.strip_prefix(prefix)).split('/').list() else return none
+  receipt = Receipt { number: try number.to_int(), fingerprint: mark }
+  if key_of(receipt) == key { receipt } else { none }
+}
+
+fn read_piece(receipt: Receipt, value: Str) -> Piece? {
+  claim if result is some(piece) {
+    piece.receipt == receipt and fingerprint(piece.transcript, piece.is_link) == receipt.fingerprint
+  }
+
+  stored = try json.try_decode<Stored>(value)
+  transcript = try Transcript.parse(stored.played)
+  if fingerprint(transcript, stored.is_link) != receipt.fingerprint { return none }
+  Piece { receipt, transcript, is_link: stored.is_link }
+}

@@ -1,0 +1,29 @@
+import ./helpers { plain_match }
+
+const key = "piece/1/99d6a7fe8ec4d05a2bed"
+
+const value =
+  `{"played":"echo-first-7-0a0a0a0a0a0a0a0a0a0a0a0a0a0a0a0a0a0a0a0a0a0a0z0z","is_link":false}`
+
+test "an entry's text stays as it is, since people's shelves depend on it" {
+  entry = shelf.entry_for_match([], plain_match("echo-first", 7)) else panic("it had no entry")
+  expect key_of(entry.receipt) == key and value_of(entry.piece) == value
+  expect read(key, value) == entry
+}
+
+test "a damaged piece is left out, even if its moves are still legal, and its receipt stays" {
+  (whole, damaged) = each(
+    ("0z0z", "0z1z"),
+    ("0z0z", "0z"),
+    ("0a0z", "0x0z"),
+    ("-7-", "-8-"),
+    ("false", "true"),
+    ("}", ""),
+  )
+  entry = read(key, value.replace(whole, damaged)) else panic("the receipt was lost")
+  expect entry.piece is none and key_of(entry.receipt) == key
+}
+
+test "another key is no entry" {
+  expect read(each("match", "piece/", "piece/x/00", "piece/01/00", "piece/1/00/0"), value) is none
+}
