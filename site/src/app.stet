@@ -1,12 +1,14 @@
-// Chooses the screen: a piece from a link, the match at the table, or the first screen.
+// Chooses the screen: a piece from a link, the shelf, the match at the table, or the first screen.
 import icons { Icon }
 import widgets/dialog
 import widgets/toasts
 
+import ./archive
 import ./board { Board }
 import ./contest { Contest }
 import ./help { Help }
 import ./keys
+import ./my_pieces { MyPieces, ShelfButton }
 import ./preferences
 import ./question
 import ./recital { Recital }
@@ -35,6 +37,7 @@ claim before session.save(next) {
 
 claim never uses Storage.set except [
   session.save,
+  archive.store,
   preferences.toggle_hints,
   preferences.toggle_mute,
 ]
@@ -50,6 +53,8 @@ view Page() {
   >
     if sharing.is_link {
       <LinkedPiece/>
+    } else if session.is_at_shelf {
+      <MyPieces/>
     } else if session.is_at_table and session.contest is some(contest) {
       <OwnMatch contest={contest}/>
     } else {
@@ -68,6 +73,7 @@ view OwnMatch(contest: Contest) {
         <button on.click={session.start(contest.setup.opponent)}>
           <Icon name={icons.repeat}/>"Play again"
         </button>
+        <ShelfButton/>
       </Recital>
     } else {
       <Board contest={contest}/>

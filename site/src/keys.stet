@@ -4,7 +4,6 @@ import widgets/shortcuts { Command }
 import ./help
 import ./preferences
 import ./session
-import ./sharing
 
 pub type Shortcut = hand(Int) | draft(Int) | put_down | mute | help
 
@@ -26,11 +25,10 @@ var listener = shortcuts.Listener()
 pub fn press(event: KeyEvent) {
   // A key that's held down would otherwise lift a card and play it at once.
   if event.repeat { return }
-  is_board_showing = session.is_at_table and not sharing.is_link
   shortcut = @listener.press(event, @commands) else return
   match shortcut {
-    :hand(slot) => if is_board_showing { session.press_in_hand(slot) }
-    :draft(slot) => if is_board_showing { session.choose(:draft(slot)) }
+    :hand(slot) => if session.is_table_showing { session.press_in_hand(slot) }
+    :draft(slot) => if session.is_table_showing { session.choose(:draft(slot)) }
     :put_down => session.put_down()
     :mute => preferences.toggle_mute()
     :help => help.open()

@@ -1,5 +1,5 @@
 import json
-import test_tabs { BrowserTab, css, open_tab }
+import test_tabs { BrowserTab, css, open_tab, role, wait }
 
 import ./cards { Card, pitch_name }
 import ./contest { Contest }
@@ -19,6 +19,9 @@ pub const finished = "10-{all_but_the_last_turn}1z"
 
 // That match half-way through, when it's your turn and you have 15 to Echo's 21.
 pub const on_turn_13 = "echo-first-10-1a0a0b2c3c0a3a0a1b0b1b2a"
+
+// It's your turn, with 35 to Drip's 36. Middle B flat wins, and high F sharp draws.
+pub const on_turn_24 = "drip-second-23-1a0b0a2b0a2a1a3a2a3c0a2c3a1c1a0b1a0a0a3a3a1b3z"
 
 // Opens the page on a match that was saved in this notation.
 pub fn open_match(notation: Str) -> BrowserTab {
@@ -43,6 +46,30 @@ pub fn try_from(tab: BrowserTab, turn: Int) { tab.click(css("[aria-description='
 
 // The turns that offer a second try, once "Turn by turn" is open.
 pub fn turns_to_try(tab: BrowserTab) -> List<Text> { tab.texts(css("tr:has(.try) td:first-child")) }
+
+// The row of that finished match, on a shelf that had nothing before it.
+pub const first_piece = "Piece 1: You 35, Echo 49"
+
+pub fn open_with_first_piece() -> BrowserTab { open_match("echo-first-{finished}") }
+
+pub fn end_with(tab: BrowserTab, card: Str) {
+  play(tab, card)
+  wait(6s)
+}
+
+// Opens the shelf unless it's open, and gives each piece's title, players and label.
+pub fn read_shelf(tab: BrowserTab) -> List<Text> {
+  if tab.count(css(".shelf")) == 0 {
+    if not tab.is_visible(role(:button, "My pieces")) { tab.click("New match") }
+    tab.click(role(:button, "My pieces"))
+  }
+
+  titles = tab.texts(css(".shelf li h2"))
+  List.filled_by(titles.size, at => {
+    details = tab.texts(css(".shelf li:nth-of-type({at + 1}) p > span"))
+    "{titles[at]}: {details.join(", ")}"
+  })
+}
 
 // The selector of the card with this name, wherever it is.
 pub fn face(name: Str) -> Text { ".face[aria-label^='{name},']" }

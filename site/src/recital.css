@@ -40,6 +40,7 @@ dd { margin: 0 }
 
 .next { grid-area: next; display: grid; grid-template-columns: 1fr 1fr; gap: 0.5rem }
 .next > :global(button) { min-height: 2.5rem }
+.next > :global(button:nth-of-type(odd):last-of-type) { grid-column: 1 / -1 }
 
 @media (max-width: 760px) {
   .recital {

@@ -35,6 +35,9 @@ p {
   text-align: center;
 }
 
+.thumbnail { width: 100%; border-radius: 8px; background: #00000048 }
+.thumbnail rect { fill: var(--seat); opacity: 0.85 }
+
 @keyframes ring { from { transform: scaleX(0) } }
 
 @media (max-width: 760px) {

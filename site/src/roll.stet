@@ -1,5 +1,5 @@
 // The piece so far, as a strip. Time runs to the right, and each note is as long as it counts.
-import ./cards { longest_ring }
+import ./cards { Card, longest_ring }
 import ./game { Game, seat_on, turn_count }
 import ./words { signed }
 
@@ -44,6 +44,22 @@ pub view Roll(game: Game, now: Size, on.seek: Size) {
       <p>"The piece that you make together will be written here."</p>
     }
   </div>
+}
+
+// The same notes, as a small picture.
+pub view Thumbnail(played: List<Card>) {
+  <svg class="thumbnail" viewBox="-3 -3 {column_count * 3 + 6} 43" aria-hidden="true">
+    for turn, card in played key turn {
+      <rect
+        class="seat-{seat_on(turn).name}"
+        x={turn * 3}
+        y={35 - card.height()}
+        width={card.turns() * 3}
+        height="2"
+        rx="1"
+      />
+    }
+  </svg>
 }
 
 fn percent(columns: Int) -> F64 { F64(columns * 10_000 / column_count) / 100.0 }

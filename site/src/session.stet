@@ -1,6 +1,7 @@
 // The match that's being played, and the card that a player is thinking of.
 import storage
 
+import ./archive
 import ./cards { Card }
 import ./contest { Contest, Setup }
 import ./game { Move, Seat }
@@ -28,6 +29,11 @@ var is_following = false
 
 // The first screen can be opened in the middle of a match, which then waits.
 pub var is_at_table = @contest is not none
+
+// The shelf covers the first screen or the table, and the match waits behind it too.
+pub var is_at_shelf = false
+
+pub live is_table_showing = @is_at_table and not @is_at_shelf and not sharing.is_link
 
 // The piece plays by itself when a match ends, but not when someone comes back to it.
 pub var has_just_ended = false
@@ -79,10 +85,22 @@ action ask_first(current: Contest, next: Contest) {
 }
 
 fn begin(next: Contest) {
-  if advance_to(next) { @is_at_table = true }
+  if not advance_to(next) { return }
+  @is_at_table = true
+  close_shelf()
 }
 
-pub fn leave_table() { @is_at_table = false }
+pub fn leave_table() {
+  @is_at_table = false
+  close_shelf()
+}
+
+pub fn open_shelf() {
+  archive.read_again()
+  @is_at_shelf = true
+}
+
+pub fn close_shelf() { @is_at_shelf = false }
 
 // Nothing that was going on in a match or a piece outlasts its screen.
 pub fn tidy_up() {
@@ -128,7 +146,7 @@ pub fn choose(move: Move) {
 }
 
 task carry_on {
-  run while @is_at_table and not sharing.is_link and not ask_first.running
+  run while @is_table_showing and not ask_first.running
   restart on @contest
 
   current = @contest else return
@@ -138,6 +156,13 @@ task carry_on {
   var next = copy @contest else return
   next.carry_on()
   _ = advance_to(next)
+}
+
+// This covers a match that was already saved, or that ends in another tab, as well as this tab's.
+task shelve_when_over {
+  restart on @contest
+
+  if @contest is some(current) and current.game.phase() == :over { _ = archive.keep_match(current) }
 }
 
 // Saves a move or a new match, and shows it. A tab that's been asleep may have missed another's

@@ -28,7 +28,7 @@ label:has(:checked) { border-color: var(--lamp); background: #f2bd6614 }
 label b { display: block; font: 1.15rem/1.25 var(--font-heading) }
 label small { color: var(--dim) }
 .primary { min-width: 9rem }
-button { min-height: 2.75rem }
+.row > :global(button) { min-height: 2.75rem }
 
 @media (max-width: 760px) {
   .welcome { grid-template-columns: minmax(0, 28rem); gap: 1rem; padding: 1rem }

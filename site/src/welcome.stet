@@ -2,6 +2,7 @@
 import ./cards { Card }
 import ./dial { Dial }
 import ./help
+import ./my_pieces { ShelfButton }
 import ./opponent { Opponent }
 import ./scene { scene_on }
 import ./session
@@ -70,6 +71,7 @@ view Choices() {
       if session.contest is not none {
         <button type="button" on.click={session.return_to_table()}>"Back to my match"</button>
       }
+      <ShelfButton/>
       <button type="button" class="ghost" on.click={help.open()}>"How to play"</button>
     </div>
   </form>

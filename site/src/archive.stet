@@ -1,0 +1,32 @@
+// The shelf as the browser keeps it, the same in every tab. Each change reads it afresh, since a tab
+// that's been asleep may have missed something, and then writes just the entry that it's about.
+import storage
+
+import ./contest { Contest }
+import ./shelf { Entry }
+import ./shelf_text
+
+live other_tabs = storage.watch(shelf_text.prefix, on.outside_change: read_again())
+
+pub var entries = read_entries()
+pub live pieces = shelf.pieces_in(@entries)
+
+pub fn read_again() { @entries = read_entries() }
+
+fn read_entries() -> List<Entry> {
+  Storage.keys(:local).filter_map(key => shelf_text.read(key, try Storage.get(:local, key)))
+}
+
+// Returns false if the browser couldn't store it.
+fn store(entry: Entry) -> Bool {
+  is_stored =
+    Storage.set(:local, shelf_text.key_of(entry.receipt), shelf_text.value_of(entry.piece))
+  read_again()
+  is_stored
+}
+
+// Shelves a finished match, unless that's been done before. Returns false if it couldn't be stored.
+pub fn keep_match(contest: Contest) -> Bool {
+  read_again()
+  store(shelf.entry_for_match(@entries, contest) else return true)
+}

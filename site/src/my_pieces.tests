@@ -1,0 +1,82 @@
+import test_tabs { css, open_tab, wait }
+
+import ./page_helpers {
+  Listener, end_with, finished, first_piece, on_turn_13, on_turn_24, open_match,
+  open_with_first_piece, questions, read_shelf, saved_text, try_from,
+}
+import ./speaker { Speaker }
+
+with test_tabs, Speaker = Listener {}
+
+test "an empty shelf says how to fill it" {
+  tab = open_tab("/")
+  expect read_shelf(tab).is_empty() and tab.has_text(css(".empty"), "Play a match to its end")
+  tab.click("Back")
+  expect tab.is_visible("Begin")
+}
+
+test "a finished match that's already saved is shelved once, and outlasts playing again" {
+  tab = open_with_first_piece()
+  tab.reload()
+  expect read_shelf(tab) == [first_piece] and read_shelf(open_tab("/")) == [first_piece]
+  expect tab.count(css(".empty")) == 0
+  tab.click("Back")
+  tab.click("Play again")
+  expect questions(tab).is_empty() and tab.is_visible("Turn 1 of 24")
+  expect read_shelf(tab) == [first_piece]
+}
+
+test "a match that ends with two tabs open is shelved once, above the older piece" {
+  _ = open_with_first_piece()
+  tab = open_match(on_turn_24)
+  other = open_tab("/")
+  (card, score) = each(("middle B♭", 40), ("high F♯", 36))
+  end_with(tab, card)
+  expected: List<Text> = ["Piece 2: You {score}, Drip 36", first_piece]
+  expect read_shelf(tab) == expected and read_shelf(other) == expected
+}
+
+test "a match that's given up isn't shelved" {
+  tab = open_match(on_turn_13)
+  for label in ["New match", "Begin a new match", "Give it up"] { tab.click(label) }
+
+  expect read_shelf(tab).is_empty()
+}
+
+test "a piece's picture has its 24 notes, each by its turn, height and length" {
+  tab = open_with_first_piece()
+  tab.click("My pieces")
+  expect tab.count(css(".thumbnail rect")) == 24
+
+  // The tenth note is high F sharp.
+  expect ["x", "y", "width"].map(name => tab.attribute(css("rect:nth-of-type(10)"), name) else "")
+    == ["27", "5", "6"]
+}
+
+test "the saved match waits behind the shelf, and hears no keys" {
+  tab = open_with_first_piece()
+  tab.click("My pieces")
+  saved = each("echo-second-10-", on_turn_13)
+  open_match(saved).close()
+  for key in ["1", "1", "a"] { tab.press(key) }
+
+  wait(1m)
+  expect saved_text(tab) == saved
+}
+
+test "a second try is shelved with its label, unless it ends as a piece that's there" {
+  tab = open_with_first_piece()
+  tab.click("Turn by turn")
+  try_from(tab, 23)
+  expect questions(tab).is_empty() and tab.texts(css(".score")) == ["45", "33"]
+  tab.reload()
+  end_with(tab, "high E")
+  expected: List<Text> = ["Piece 2: You 34, Echo 49, Second try", first_piece]
+  expect read_shelf(tab) == expected
+
+  tab.click("Back")
+  tab.click("Turn by turn")
+  try_from(tab, 23)
+  end_with(tab, "middle B")
+  expect saved_text(tab).starts_with("echo-first-{finished}-") and read_shelf(tab) == expected
+}
