@@ -15,6 +15,7 @@ import ./recital { Recital }
 import ./recording
 import ./session
 import ./sharing
+import ./shelf { Piece, Receipt }
 import ./speaker { Speaker, WebAudio }
 import ./synth
 import ./top_bar { TopBar }
@@ -54,7 +55,7 @@ view Page() {
     if sharing.is_link {
       <LinkedPiece/>
     } else if session.is_at_shelf {
-      <MyPieces/>
+      <Shelf/>
     } else if session.is_at_table and session.contest is some(contest) {
       <OwnMatch contest={contest}/>
     } else {
@@ -78,6 +79,27 @@ view OwnMatch(contest: Contest) {
     } else {
       <Board contest={contest}/>
     }
+  </Room>
+}
+
+view Shelf() {
+  var last_opened: Receipt? = none
+  var is_open = false
+
+  // If another tab removes the open piece, this falls back to the list.
+  if @is_open and archive.pieces.first_where(it => it.receipt == @last_opened) is some(piece) {
+    <ShelvedPiece piece={piece} on.back={@is_open = false}/>
+  } else {
+    <MyPieces last_opened={@last_opened} on.open={(@last_opened, @is_open) = (value, true)}/>
+  }
+}
+
+view ShelvedPiece(piece: Piece, on.back) {
+  contest = piece.transcript.replay() else panic("the shelf offers only a piece that replays")
+  <Room contest={contest} on.leave={session.leave_table()}>
+    <Recital contest={contest} title={piece.title()} starts_playing={false} is_link={piece.is_link}>
+      <button on.click={on.back()}><Icon name={icons.arrow_left}/>"Back to my pieces"</button>
+    </Recital>
   </Room>
 }
 

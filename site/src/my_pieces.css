@@ -5,6 +5,7 @@ h1 { margin: 0; font-size: 1.9rem }
 
 ul { display: grid; grid-template-columns: minmax(0, 1fr); gap: 0.5rem; margin: 0; padding: 0; list-style: none; outline: none }
 li {
+  position: relative;
   display: grid;
   grid-template-columns: 9rem minmax(0, 1fr) auto;
   gap: 0.3rem 1rem;
@@ -16,6 +17,12 @@ li {
   background: var(--panel);
 }
 h2 { margin: 0; font-size: 1.25rem; overflow-wrap: anywhere }
+
+/* A press anywhere in the row opens its piece. */
+.open { position: static; font: inherit; text-align: start; white-space: normal }
+.open::after { content: ""; position: absolute; inset: 0 }
+li:has(.open:hover) { border-color: var(--lamp) }
+
 .about p { display: flex; flex-wrap: wrap; align-items: center; gap: 0.1rem 0.8rem; margin: 0.15rem 0 0 }
 .player { color: var(--seat) }
 .player b { color: var(--ink) }

@@ -6,7 +6,7 @@ import ./archive
 import ./contest { Contest }
 import ./roll { Thumbnail }
 import ./session
-import ./shelf { Piece }
+import ./shelf { Piece, Receipt }
 import ./words { with_minus }
 
 // Drawing a piece means replaying it, so a long shelf has pages.
@@ -18,16 +18,18 @@ pub view ShelfButton() {
   </button>
 }
 
-pub view MyPieces() {
-  var wanted_page = 1
+// Someone who comes back from a piece finds it on the page, with the focus.
+pub view MyPieces(last_opened: Receipt?, on.open: Receipt) {
+  live last_position = archive.pieces.find_where(piece => piece.receipt == last_opened)
+  var wanted_page = (@last_position else 0) / page_size + 1
   live page_count = max(archive.pieces.size.ceil_div(page_size), 1)
   live page = min(@wanted_page, @page_count)
   live start = (@page - 1) * page_size
   live shown = archive.pieces[@start..min(@start + page_size, archive.pieces.size)]
 
-  <div class="shelf" on.mount={Window.scroll("html", 0, 0)}>
+  <div class="shelf" on.mount={if @last_position is none { Window.scroll("html", 0, 0) }}>
     <header>
-      <button class="ghost" autofocus on.click={session.close_shelf()}>
+      <button class="ghost" autofocus={@last_position is none} on.click={session.close_shelf()}>
         <Icon name={icons.arrow_left}/>"Back"
       </button>
       <h1>"My pieces"</h1>
@@ -44,17 +46,26 @@ pub view MyPieces() {
     <ul tabindex="-1">
       for piece in @shown {
         contest = piece.transcript.replay() else continue
-        <Row piece={piece} contest={contest}/>
+        <Row
+          piece={piece}
+          contest={contest}
+          has_focus={piece.receipt == last_opened}
+          on.open={on.open(piece.receipt)}
+        />
       }
     </ul>
   </div>
 }
 
-view Row(piece: Piece, contest: Contest) {
+view Row(piece: Piece, contest: Contest, has_focus: Bool, on.open) {
   <li class.host-second={contest.setup.host == :second}>
     <Thumbnail played={contest.game.played}/>
     <div class="about">
-      <h2>{piece.title()}</h2>
+      <h2>
+        <button class="plain open" autofocus={has_focus} on.click={on.open()}>
+          {piece.title()}
+        </button>
+      </h2>
       <p>
         for seat in [contest.setup.host, contest.setup.host.other()] {
           <span class="player seat-{seat.name}">

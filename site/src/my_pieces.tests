@@ -1,8 +1,8 @@
 import test_tabs { css, open_tab, wait }
 
 import ./page_helpers {
-  Listener, end_with, finished, first_piece, on_turn_13, on_turn_24, open_match,
-  open_with_first_piece, questions, read_shelf, saved_text, try_from,
+  Listener, end_with, finished, first_piece, heard, on_turn_13, on_turn_24, open_match,
+  open_with_first_piece, questions, read_shelf, saved_text, try_from, turns_to_try,
 }
 import ./speaker { Speaker }
 
@@ -79,4 +79,43 @@ test "a second try is shelved with its label, unless it ends as a piece that's t
   try_from(tab, 23)
   end_with(tab, "middle B")
   expect saved_text(tab).starts_with("echo-first-{finished}-") and read_shelf(tab) == expected
+}
+
+test "an opened piece has its title and the whole playback, and leaves the saved match alone" {
+  open_with_first_piece().close()
+  saved = each("echo-second-10-", on_turn_13)
+  tab = open_match(saved)
+  for label in ["New match", "My pieces", "Piece 1", "Hear the piece"] { tab.click(label) }
+
+  for key in ["1", "1", "a"] { tab.press(key) }
+
+  wait(8s)
+  expect heard(:strike) == [0, 24, 5, 21] and tab.texts(css(".score")) == ["35", "49"]
+  expect tab.texts(css(".result h2")) == ["Piece 1", "Echo wins by 14"]
+  expect ["Pause", "Position", "Turn by turn", "Copy a link", "Save as audio"].all(
+    label => tab.is_visible(label)
+  )
+
+  before = Speaker.hush.calls.size
+  tab.click("Back to my pieces")
+  wait(1m)
+  expect Speaker.hush.calls.size == before + 1 and heard(:strike).size == 4
+  expect tab.is_focused(css(".open")) and saved_text(tab) == saved
+}
+
+test "a second try from the shelf asks before it replaces a match, and leaves the original" {
+  _ = open_with_first_piece()
+  tab = open_match(on_turn_13)
+  for label in ["New match", "My pieces", "Piece 1", "Turn by turn"] { tab.click(label) }
+
+  expect turns_to_try(tab) == ["1", "3", "5", "7", "9", "11", "13", "15", "17", "19", "21", "23"]
+  try_from(tab, 9)
+  expect questions(tab) == ["Give up your match against Echo, on turn 13?"]
+  tab.click("Keep my match")
+  expect saved_text(tab) == on_turn_13
+  try_from(tab, 9)
+  tab.click("Give it up")
+  expect tab.is_visible("Second try") and tab.is_visible("Turn 9 of 24")
+  expect tab.texts(css(".score")) == ["10", "10"] and tab.count(css("dialog")) == 0
+  expect read_shelf(tab) == [first_piece]
 }

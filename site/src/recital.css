@@ -15,6 +15,8 @@
 
 .result { grid-area: result }
 h2 { margin: 0; font-size: clamp(1.9rem, 3.6vw, 2.8rem); line-height: 1.1 }
+.title { overflow-wrap: anywhere }
+.title + h2 { margin-top: 0.3rem; color: var(--dim); font-size: 1.25rem }
 dl { display: grid; grid-template-columns: 1fr 1fr; gap: 0.8rem; margin: 1.1rem 0 0 }
 dl div {
   padding: 0.8rem 1rem;

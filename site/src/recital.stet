@@ -14,8 +14,8 @@ import ./speaker { Speaker }
 import ./turn_table { TurnsButton }
 import ./words { with_minus }
 
-// The children are the buttons for what to do next.
-pub view Recital(contest: Contest, starts_playing: Bool, is_link: Bool, children: view()) {
+// Only a shelved piece has a title. The children are the buttons for what to do next.
+pub view Recital(contest: Contest, starts_playing: Bool, is_link: Bool, children: view(), title: Str = "") {
   var is_playing = starts_playing
   var seek_count = 0
 
@@ -50,7 +50,7 @@ pub view Recital(contest: Contest, starts_playing: Bool, is_link: Bool, children
   }
 
   <div class="recital">
-    <Result contest={contest}/>
+    <Result contest={contest} title={title}/>
     <div class="tank"><Dial scene={scene_on(contest.game.played, @bar)}/></div>
     <section class="player" aria-label="Playback">
       <div class="transport">
@@ -85,10 +85,11 @@ pub view Recital(contest: Contest, starts_playing: Bool, is_link: Bool, children
   </div>
 }
 
-view Result(contest: Contest) {
+view Result(contest: Contest, title: Str) {
   live seats: List<Seat> = [contest.setup.host, contest.setup.host.other()]
 
   <section class="result">
+    if not title.is_empty() { <h2 class="title">{title}</h2> }
     <h2 role="status">{narration.verdict(contest)}</h2>
     <dl>
       for seat in @seats {
