@@ -1,9 +1,9 @@
-// The shelf as the browser keeps it, the same in every tab. Each change reads it afresh, since a tab
-// that's been asleep may have missed something, and then writes just the entry that it's about.
+// The shelf as the browser keeps it, the same in every tab. Each change reads it afresh, since a
+// tab that's been asleep may have missed something, and then writes just the entry that it's about.
 import storage
 
 import ./contest { Contest }
-import ./shelf { Entry }
+import ./shelf { Entry, Piece, Receipt, Title }
 import ./shelf_text
 
 live other_tabs = storage.watch(shelf_text.prefix, on.outside_change: read_again())
@@ -12,6 +12,13 @@ pub var entries = read_entries()
 pub live pieces = shelf.pieces_in(@entries)
 
 pub fn read_again() { @entries = read_entries() }
+
+task catch_up_on_waking {
+  loop {
+    await Window.wait_for(["visibilitychange", "pageshow"])
+    read_again()
+  }
+}
 
 fn read_entries() -> List<Entry> {
   Storage.keys(:local).filter_map(key => shelf_text.read(key, try Storage.get(:local, key)))
@@ -29,4 +36,20 @@ fn store(entry: Entry) -> Bool {
 pub fn keep_match(contest: Contest) -> Bool {
   read_again()
   store(shelf.entry_for_match(@entries, contest) else return true)
+}
+
+// Returns false if it couldn't be stored.
+pub fn rename(receipt: Receipt, title: Title) -> Bool {
+  read_again()
+  store(shelf.entry_for_title(@entries, receipt, title) else return true)
+}
+
+// Returns false if the browser refused.
+pub fn remove(piece: Piece) -> Bool {
+  read_again()
+  for entry in shelf.entries_for_removal(@entries, piece) {
+    if not store(entry) { return false }
+  }
+
+  true
 }

@@ -26,8 +26,14 @@ li:has(.open:hover) { border-color: var(--lamp) }
 .about p { display: flex; flex-wrap: wrap; align-items: center; gap: 0.1rem 0.8rem; margin: 0.15rem 0 0 }
 .player { color: var(--seat) }
 .player b { color: var(--ink) }
+.actions { position: relative; display: flex; justify-self: end }
+.actions button { min-height: 2.5rem; color: var(--dim) }
+
+.renaming { width: 26rem; max-width: calc(100vw - 1.5rem) }
+.renaming p { margin: 0 }
 
 @media (max-width: 560px) {
   .shelf { padding: 0.5rem 0.6rem 1.5rem }
-  li { grid-template-columns: 6.5rem minmax(0, 1fr); column-gap: 0.7rem }
+  li { grid-template-columns: 6.5rem minmax(0, 1fr); column-gap: 0.7rem; padding-bottom: 0.1rem }
+  .actions { grid-column: 1 / -1 }
 }

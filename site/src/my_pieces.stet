@@ -1,12 +1,15 @@
 // The shelf's screen.
 import icons { Icon }
 import extra/data_table/pagination { Pagination }
+import widgets/dialog
+import widgets/toasts
 
 import ./archive
 import ./contest { Contest }
+import ./question
 import ./roll { Thumbnail }
 import ./session
-import ./shelf { Piece, Receipt }
+import ./shelf { Piece, Receipt, longest_title }
 import ./words { with_minus }
 
 // Drawing a piece means replaying it, so a long shelf has pages.
@@ -58,6 +61,21 @@ pub view MyPieces(last_opened: Receipt?, on.open: Receipt) {
 }
 
 view Row(piece: Piece, contest: Contest, has_focus: Bool, on.open) {
+  var is_renaming = false
+  var is_removing = false
+
+  // As a task, this takes its question with it if another tab removes the piece first.
+  task ask_and_remove {
+    run while @is_removing
+
+    asked_about = copy piece
+    if await question.agrees_to_remove(asked_about) and not archive.remove(asked_about) {
+      toasts.show("This browser couldn’t remove the piece.", kind: :error)
+    }
+
+    @is_removing = false
+  }
+
   <li class.host-second={contest.setup.host == :second}>
     <Thumbnail played={contest.game.played}/>
     <div class="about">
@@ -75,5 +93,55 @@ view Row(piece: Piece, contest: Contest, has_focus: Bool, on.open) {
         if contest.setup.is_second_try() { <span class="badge primary">"Second try"</span> }
       </p>
     </div>
+    <div class="actions">
+      <button class="ghost" aria-label="Rename {piece.title()}" on.click={@is_renaming = true}>
+        <Icon name={icons.pencil}/>"Rename"
+      </button>
+      <button class="ghost" aria-label="Remove {piece.title()}" on.click={@is_removing = true}>
+        <Icon name={icons.trash_2}/>"Remove"
+      </button>
+    </div>
+    if @is_renaming {
+      <Renaming piece={piece} on.close={@is_renaming = false}/>
+    }
   </li>
+}
+
+view Renaming(piece: Piece, on.close) {
+  var typed: Text = piece.own_title
+  var has_failed = false
+  live title = shelf.read_title(@typed)
+
+  fn save() {
+    @has_failed = not archive.rename(piece.receipt, @title else return)
+    if not @has_failed { on.close() }
+  }
+
+  <dialog.Dialog class="renaming" aria-label="Rename the piece" on.close={on.close()}>
+    <form on.submit={save()}>
+      <label>
+        "Title"
+        <input
+          autofocus
+          autocomplete="off"
+          placeholder={piece.numbered_title()}
+          aria-invalid={@title is none}
+          value={edit @typed}
+        />
+      </label>
+      if @title is none {
+        <p class="danger" role="alert">"That’s more than {longest_title} characters."</p>
+      } else if @has_failed {
+        <p class="danger" role="alert">"This browser couldn’t store the title."</p>
+      } else {
+        <p class="muted">
+          "Up to {longest_title} characters, or none for “{piece.numbered_title()}”."
+        </p>
+      }
+      <footer>
+        <button type="button" on.click={on.close()}>"Cancel"</button>
+        <button class="primary">"Save"</button>
+      </footer>
+    </form>
+  </dialog.Dialog>
 }

@@ -2,7 +2,8 @@ import test_tabs { css, open_tab, wait }
 
 import ./page_helpers {
   Listener, end_with, finished, first_piece, heard, on_turn_13, on_turn_24, open_match,
-  open_with_first_piece, questions, read_shelf, saved_text, try_from, turns_to_try,
+  open_with_first_piece, questions, read_shelf, remove_piece, rename_piece, saved_text, try_from,
+  turns_to_try,
 }
 import ./speaker { Speaker }
 
@@ -118,4 +119,60 @@ test "a second try from the shelf asks before it replaces a match, and leaves th
   expect tab.is_visible("Second try") and tab.is_visible("Turn 9 of 24")
   expect tab.texts(css(".score")) == ["10", "10"] and tab.count(css("dialog")) == 0
   expect read_shelf(tab) == [first_piece]
+}
+
+test "a title is trimmed, is shown as it was typed, and is the numbered one when it's empty" {
+  tab = open_with_first_piece()
+  tab.click("My pieces")
+  rename_piece(tab, "Piece 1", "  Rain on <stone>  ")
+  tab.reload()
+  expect read_shelf(tab) == ["Rain on <stone>: You 35, Echo 49"]
+  tab.click("Rain on <stone>")
+  expect tab.texts(css(".title")) == ["Rain on <stone>"]
+  tab.click("Copy a link")
+  expect (tab.copied() else "").ends_with("/#piece-echo-first-{finished}")
+  tab.click("Back to my pieces")
+  rename_piece(tab, "Rain on <stone>", "   ")
+  expect read_shelf(tab) == [first_piece] and tab.is_focused("Rename Piece 1")
+}
+
+test "a title of 41 characters is refused, and so is one that can't be stored" {
+  tab = open_with_first_piece()
+  tab.click("My pieces")
+  rename_piece(tab, "Piece 1", "m".repeat(41))
+  expect tab.is_visible("That’s more than 40 characters.")
+  tab.set_storage_full(true)
+  tab.type("Title", "m".repeat(40))
+  tab.click("Save")
+  expect tab.is_visible("This browser couldn’t store the title.")
+  tab.click("Cancel")
+  expect read_shelf(tab) == [first_piece]
+}
+
+test "a piece is removed only by agreement, and stays removed though it's the saved match" {
+  tab = open_with_first_piece()
+  tab.click("My pieces")
+  tab.click("Remove Piece 1")
+  expect questions(tab) == ["Remove “Piece 1” from the shelf?"] and tab.is_focused("Keep it")
+  tab.click("Keep it")
+  expect read_shelf(tab) == [first_piece]
+  remove_piece(tab, "Piece 1")
+  tab.reload()
+  expect read_shelf(tab).is_empty() and read_shelf(open_tab("/")).is_empty()
+  for label in ["Back", "New match", "Back to my match"] { tab.click(label) }
+
+  expect tab.is_visible("Echo wins by 14")
+  tab.click("Play again")
+  expect questions(tab).is_empty() and read_shelf(tab).is_empty()
+}
+
+test "a second try that ends as a removed piece did is a new piece, with a new number" {
+  tab = open_with_first_piece()
+  tab.click("My pieces")
+  remove_piece(tab, "Piece 1")
+  for label in ["Back", "Turn by turn"] { tab.click(label) }
+
+  try_from(tab, 23)
+  end_with(tab, "middle B")
+  expect read_shelf(tab) == ["Piece 2: You 35, Echo 49, Second try"]
 }

@@ -71,6 +71,18 @@ pub fn read_shelf(tab: BrowserTab) -> List<Text> {
   })
 }
 
+// These two need the shelf to be open.
+pub fn rename_piece(tab: BrowserTab, title: Str, typed: Str) {
+  tab.click("Rename {title}")
+  tab.type("Title", typed)
+  tab.press("enter")
+}
+
+pub fn remove_piece(tab: BrowserTab, title: Str) {
+  tab.click("Remove {title}")
+  tab.click("Remove it")
+}
+
 // The selector of the card with this name, wherever it is.
 pub fn face(name: Str) -> Text { ".face[aria-label^='{name},']" }
 

@@ -1,7 +1,8 @@
-// The question that's asked before a match is given up.
+// The questions that are asked before a match is given up, or a piece is removed.
 import widgets/dialog
 
 import ./contest { Contest }
+import ./shelf { Piece }
 
 pub fn agrees_to_give_up(contest: Contest) -> Bool {
   claim if result { dialog.confirm(title: wording(contest)) returned true }
@@ -18,4 +19,16 @@ pub fn agrees_to_give_up(contest: Contest) -> Bool {
 fn wording(contest: Contest) -> Text {
   rival = contest.setup.opponent?.title else "a friend"
   "Give up your match against {rival}, on turn {contest.game.turn + 1}?"
+}
+
+pub fn agrees_to_remove(piece: Piece) -> Bool {
+  claim if result { dialog.confirm(title: "Remove “{piece.title()}” from the shelf?") returned true }
+
+  await dialog.confirm(
+    "Remove “{piece.title()}” from the shelf?",
+    detail: "Only its link could bring it back. Your record stays as it is.",
+    accept: "Remove it",
+    decline: "Keep it",
+    is_destructive: true,
+  )
 }

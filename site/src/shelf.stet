@@ -2,16 +2,27 @@
 // only ever added or changed by itself, so one tab's change can't undo another's.
 import codec
 import sha256 { sha256 }
+import unicode
 
 import ./contest { Contest, Setup }
 import ./game { Move }
 import ./notation { Transcript }
 
+pub const longest_title = 40
+
+// An empty title stands for the numbered one.
+pub type Title = Text where unicode.grapheme_count(it) <= longest_title
+
 // The part of an entry that never changes. It outlasts the piece, so that a number is never used
 // again, and a match is never shelved again.
 pub data Receipt { number: Int, fingerprint: Text }
 
-pub data Piece { key receipt: Receipt, transcript: Transcript, is_link: Bool }
+pub data Piece {
+  key receipt: Receipt,
+  transcript: Transcript,
+  is_link: Bool,
+  own_title: Title = "",
+}
 
 // An entry has no piece if that was removed, is damaged, or was on the shelf already.
 pub data Entry { receipt: Receipt, piece: Piece? }
@@ -21,7 +32,14 @@ pub fn fingerprint(transcript: Transcript, is_link: Bool) -> Text {
   codec.hex(sha256("{transcript.text()} {is_link}")[..10])
 }
 
-pub fn Piece.title(self) -> Text { "Piece {@receipt.number}" }
+pub fn Piece.numbered_title(self) -> Text { "Piece {@receipt.number}" }
+
+pub fn Piece.title(self) -> Text {
+  if @own_title.is_empty() { @numbered_title() } else { @own_title }
+}
+
+// This is none if what's been typed is too long.
+pub fn read_title(typed: Str) -> Title? { Title.of(unicode.trim(typed)) }
 
 // Pieces with the same deal and moves are one piece, whoever played them.
 pub fn are_one_piece(one: Transcript, other: Transcript) -> Bool {
@@ -58,16 +76,14 @@ pub fn pieces_in(entries: [Entry]) -> List<Piece> {
   pieces.reversed()
 }
 
+fn Entry.holds(self, transcript: Transcript) -> Bool {
+  @piece is some(piece) and are_one_piece(piece.transcript, transcript)
+}
+
 pub fn find_piece(entries: [Entry], transcript: Transcript) -> Piece? {
-  claim (result is none) == every entry in entries {
-    if entry.piece is some(piece) { not are_one_piece(piece.transcript, transcript) }
-  }
+  claim (result is none) == every entry in entries { not entry.holds(transcript) }
 
-  for entry in entries {
-    if entry.piece is some(piece) and are_one_piece(piece.transcript, transcript) { return piece }
-  }
-
-  none
+  entries.first_where(entry => entry.holds(transcript))?.piece
 }
 
 pub fn has_receipt(entries: [Entry], contest: Contest) -> Bool {
@@ -104,4 +120,51 @@ pub fn entry_for_match(entries: [Entry], contest: Contest) -> Entry? {
 
 fn next_number(entries: [Entry]) -> Int {
   (entries.map(entry => entry.receipt.number).max() else 0) + 1
+}
+
+// The entry to store for a new title. It's none if the piece has gone, so that it stays gone.
+pub fn entry_for_title(entries: [Entry], receipt: Receipt, own_title: Title) -> Entry? {
+  claim (result is none)
+    == every entry in entries { entry.receipt != receipt or entry.piece is none }
+  claim if result is some(renamed) {
+    renamed.receipt == receipt and any entry in entries {
+      entry.receipt == receipt
+        and entry.piece is some(was)
+        and renamed.piece == Piece { ..was, own_title }
+    }
+  }
+
+  for entry in entries {
+    if entry.receipt == receipt and entry.piece is some(piece) {
+      return Entry { receipt, piece: Piece { ..piece, own_title } }
+    }
+  }
+
+  none
+}
+
+// The entries to store to remove a piece. There are two only if two tabs stored it at once.
+pub fn entries_for_removal(entries: [Entry], removed: Piece) -> List<Entry> {
+  // A tab that's slept can't remove a later entry, for a piece that someone has kept again.
+  claim if not entries.any(entry => entry.piece?.receipt == removed.receipt) { result.is_empty() }
+
+  // No other piece is touched.
+  claim every emptied in result {
+    emptied.piece is none and any entry in entries {
+      entry.receipt == emptied.receipt and entry.holds(removed.transcript)
+    }
+  }
+
+  claim if entries.any(entry => entry.piece?.receipt == removed.receipt) {
+    every entry in entries {
+      if entry.holds(removed.transcript) {
+        result.has(Entry { receipt: entry.receipt, piece: none })
+      }
+    }
+  }
+
+  if not entries.any(entry => entry.piece?.receipt == removed.receipt) { return [] }
+  entries
+    .filter(entry => entry.holds(removed.transcript))
+    .map(entry => Entry { receipt: entry.receipt, piece: none })
 }

@@ -32,3 +32,17 @@ test "a piece that two tabs stored at once shows once, under the lower number" {
   other = entries_after([plain_match("echo-first", 8), plain_match("friend-first", 7)])
   expect listing([other[1], one[0]]) == ["Piece 1: 7"]
 }
+
+test "a title has up to 40 characters, as a reader counts them, after its ends are trimmed" {
+  character = each("m", "é", "e\u{301}", "🌧️", "👩‍👩‍👧")
+  expect read_title("\u{a0} {character.repeat(40)}\t ") == character.repeat(40)
+  expect read_title(character.repeat(41)) is none
+}
+
+test "removing a piece that two tabs stored at once removes both, and no other" {
+  one = entries_after([plain_match("echo-first", 7)])
+  entries = one + entries_after([plain_match("echo-first", 8), plain_match("friend-first", 7)])
+  removed = one[0].piece else panic("it wasn't shelved")
+  expect entries_for_removal(entries, removed)
+    == [0, 2].map(at => Entry { receipt: entries[at].receipt, piece: none })
+}

@@ -3,18 +3,22 @@
 import json { Json }
 
 import ./notation { Transcript }
-import ./shelf { Entry, Piece, Receipt, fingerprint }
+import ./shelf { Entry, Piece, Receipt, Title, fingerprint }
 
 pub const prefix = "piece/"
 
-data Stored { played: Text, is_link: Bool }
+data Stored { played: Text, is_link: Bool, title: Title }
 Stored is Json { is_saved = true }
 
 pub fn key_of(receipt: Receipt) -> Text { "{prefix}{receipt.number}/{receipt.fingerprint}" }
 
 pub fn value_of(piece: Piece?) -> Text {
   kept = piece else return "null"
-  json.encode(Stored { played: kept.transcript.text(), is_link: kept.is_link })
+  json.encode(Stored {
+    played: kept.transcript.text(),
+    is_link: kept.is_link,
+    title: kept.own_title,
+  })
 }
 
 pub fn read(key: Str, value: Str) -> Entry? {
@@ -38,5 +42,5 @@ fn read_piece(receipt: Receipt, value: Str) -> Piece? {
   stored = try json.try_decode<Stored>(value)
   transcript = try Transcript.parse(stored.played)
   if fingerprint(transcript, stored.is_link) != receipt.fingerprint { return none }
-  Piece { receipt, transcript, is_link: stored.is_link }
+  Piece { receipt, transcript, is_link: stored.is_link, own_title: stored.title }
 }

@@ -2,8 +2,7 @@ import ./helpers { plain_match }
 
 const key = "piece/1/99d6a7fe8ec4d05a2bed"
 
-const value =
-  `{"played":"echo-first-7-0a0a0a0a0a0a0a0a0a0a0a0a0a0a0a0a0a0a0a0a0a0a0z0z","is_link":false}`
+const value = `{"played":"echo-first-7-0a0a0a0a0a0a0a0a0a0a0a0a0a0a0a0a0a0a0a0a0a0a0z0z","is_link":false,"title":""}`
 
 test "an entry's text stays as it is, since people's shelves depend on it" {
   entry = shelf.entry_for_match([], plain_match("echo-first", 7)) else panic("it had no entry")

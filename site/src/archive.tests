@@ -1,0 +1,83 @@
+import test_tabs { BrowserTab, css, open_blank_tab, open_tab }
+
+import ./page_helpers {
+  Listener, end_with, first_piece, on_turn_24, open_match, open_with_first_piece, read_shelf,
+  remove_piece, rename_piece,
+}
+import ./speaker { Speaker }
+
+with test_tabs, Speaker = Listener {}
+
+// Takes steps in a copy of the browser, and brings back what they stored without a word to any tab.
+fn while_asleep(sleeper: BrowserTab, steps: fn(BrowserTab)) {
+  other = open_blank_tab(browser: "copy")
+  for key in sleeper.stored_keys(:local) { other.store(:local, key, sleeper.stored(:local, key)) }
+
+  other.visit("/")
+  steps(other)
+  for key in other.stored_keys(:local) {
+    sleeper.store(:local, key, other.stored(:local, key), is_heard: false)
+  }
+
+  other.close()
+}
+
+fn on_shelf_while_asleep(sleeper: BrowserTab, steps: fn(BrowserTab)) {
+  while_asleep(sleeper, other => {
+    _ = read_shelf(other)
+    steps(other)
+  })
+}
+
+test "a match that ends in a tab that has slept undoes no new title" {
+  _ = open_with_first_piece()
+  sleeper = open_match(on_turn_24)
+  other = open_tab("/")
+  on_shelf_while_asleep(sleeper, tab => rename_piece(tab, "Piece 1", "  Rain on <stone>  "))
+  _ = read_shelf(other)
+  end_with(sleeper, "middle B♭")
+  expected: List<Text> = ["Piece 2: You 40, Drip 36", "Rain on <stone>: You 35, Echo 49"]
+  expect read_shelf(other) == expected and read_shelf(sleeper) == expected
+}
+
+test "renaming a piece in a tab that slept through its removal doesn't bring it back" {
+  sleeper = open_with_first_piece()
+  expect read_shelf(sleeper) == [first_piece]
+  on_shelf_while_asleep(sleeper, tab => remove_piece(tab, "Piece 1"))
+  rename_piece(sleeper, "Piece 1", "Rain")
+  expect read_shelf(sleeper).is_empty() and read_shelf(open_tab("/")).is_empty()
+}
+
+test "an open piece follows its title in another tab, and gives way to the shelf when it's removed" {
+  tab = open_with_first_piece()
+  for label in ["My pieces", "Piece 1", "Hear the piece", "Turn by turn"] { tab.click(label) }
+
+  other = open_tab("/")
+  other.click("My pieces")
+  rename_piece(other, "Piece 1", "Rain")
+  expect tab.texts(css(".title")) == ["Rain"] and tab.is_visible("Pause")
+  before = Speaker.hush.calls.size
+  remove_piece(other, "Rain")
+  expect tab.count(css(".shelf .empty")) == 1 and tab.count(css("dialog")) == 0
+  expect Speaker.hush.calls.size == before + 1
+}
+
+test "a tab that wakes catches up with the shelf" {
+  sleeper = open_with_first_piece()
+  for label in ["My pieces", "Piece 1"] { sleeper.click(label) }
+
+  sleeper.hide()
+  on_shelf_while_asleep(sleeper, tab => remove_piece(tab, "Piece 1"))
+  sleeper.show()
+  expect sleeper.count(css(".shelf .empty")) == 1
+}
+
+test "the question about a piece closes when another tab removes it" {
+  tab = open_with_first_piece()
+  for label in ["My pieces", "Remove Piece 1"] { tab.click(label) }
+
+  other = open_tab("/")
+  other.click("My pieces")
+  remove_piece(other, "Piece 1")
+  expect tab.count(css("dialog")) == 0
+}
