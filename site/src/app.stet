@@ -8,7 +8,7 @@ import ./board { Board }
 import ./contest { Contest }
 import ./help { Help }
 import ./keys
-import ./my_pieces { MyPieces, ShelfButton }
+import ./my_pieces { KeepButton, MyPieces, ShelfButton }
 import ./preferences
 import ./question
 import ./recital { Recital }
@@ -116,6 +116,7 @@ view LinkedPiece() {
     <Room key={contest} contest={contest} on.leave={leave()}>
       <Recital contest={contest} starts_playing={false} is_link={true}>
         <button on.click={leave()}>"Make your own"</button>
+        <KeepButton linked={contest}/>
       </Recital>
     </Room>
   } else {

@@ -39,6 +39,12 @@ pub fn keep_match(contest: Contest) -> Bool {
 }
 
 // Returns false if it couldn't be stored.
+pub fn keep_link(contest: Contest) -> Bool {
+  read_again()
+  store(shelf.entry_for_link(@entries, contest) else return true)
+}
+
+// Returns false if it couldn't be stored.
 pub fn rename(receipt: Receipt, title: Title) -> Bool {
   read_again()
   store(shelf.entry_for_title(@entries, receipt, title) else return true)

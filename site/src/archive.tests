@@ -1,8 +1,8 @@
 import test_tabs { BrowserTab, css, open_blank_tab, open_tab }
 
 import ./page_helpers {
-  Listener, end_with, first_piece, on_turn_24, open_match, open_with_first_piece, read_shelf,
-  remove_piece, rename_piece,
+  Listener, end_with, finished, first_piece, on_turn_24, open_match, open_with_first_piece,
+  read_shelf, remove_piece, rename_piece,
 }
 import ./speaker { Speaker }
 
@@ -46,6 +46,21 @@ test "renaming a piece in a tab that slept through its removal doesn't bring it 
   on_shelf_while_asleep(sleeper, tab => remove_piece(tab, "Piece 1"))
   rename_piece(sleeper, "Piece 1", "Rain")
   expect read_shelf(sleeper).is_empty() and read_shelf(open_tab("/")).is_empty()
+}
+
+test "a tab that has slept uses no number twice, and can't remove a piece that was kept again" {
+  sleeper = open_with_first_piece()
+  sleeper.click("My pieces")
+  on_shelf_while_asleep(sleeper, tab => {
+    remove_piece(tab, "Piece 1")
+    tab.visit("/#piece-echo-first-{finished}")
+    tab.click("Keep this piece")
+  })
+
+  if each(false, true) { remove_piece(sleeper, "Piece 1") }
+  sleeper.visit("/#piece-{on_turn_24}1z")
+  sleeper.click("Keep this piece")
+  expect read_shelf(sleeper) == ["Piece 3: Amber 40, Azure 36", "Piece 2: Amber 35, Azure 49"]
 }
 
 test "an open piece follows its title in another tab, and gives way to the shelf when it's removed" {

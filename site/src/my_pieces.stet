@@ -6,6 +6,7 @@ import widgets/toasts
 
 import ./archive
 import ./contest { Contest }
+import ./notation { Transcript }
 import ./question
 import ./roll { Thumbnail }
 import ./session
@@ -19,6 +20,22 @@ pub view ShelfButton() {
   <button type="button" on.click={session.open_shelf()}>
     <Icon name={icons.library}/>"My pieces"
   </button>
+}
+
+pub view KeepButton(linked: Contest) {
+  fn keep() {
+    if archive.keep_link(linked)
+        and shelf.find_piece(archive.entries, Transcript.of(linked)) is some(piece) {
+      toasts.show("It’s in My pieces, as “{piece.title()}”.", kind: :success)
+    } else {
+      toasts.show(
+        "This piece couldn’t be kept, since the browser has no room for it.",
+        kind: :error,
+      )
+    }
+  }
+
+  <button on.click={keep()}><Icon name={icons.library}/>"Keep this piece"</button>
 }
 
 // Someone who comes back from a piece finds it on the page, with the focus.

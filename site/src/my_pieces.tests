@@ -176,3 +176,34 @@ test "a second try that ends as a removed piece did is a new piece, with a new n
   end_with(tab, "middle B")
   expect read_shelf(tab) == ["Piece 2: You 35, Echo 49, Second try"]
 }
+
+test "a link is shelved only when it's kept, as Amber's and Azure's, and offers no second try" {
+  tab = open_with_first_piece()
+  tab.click("My pieces")
+  remove_piece(tab, "Piece 1")
+  link = open_tab("/#piece-echo-first-{finished}")
+  expect read_shelf(tab).is_empty()
+  for _ in 0..2 {
+    link.click("Keep this piece")
+    expect link.is_visible("It’s in My pieces, as “Piece 2”.")
+    expect read_shelf(tab) == ["Piece 2: Amber 35, Azure 49"]
+  }
+
+  for label in ["Piece 2", "Turn by turn"] { tab.click(label) }
+
+  expect tab.count(css("tbody tr")) == 24 and turns_to_try(tab).is_empty()
+}
+
+test "keeping the link of one's own piece leaves that as it was" {
+  tab = open_with_first_piece()
+  tab.visit("/#piece-drip-second-{finished}")
+  tab.click("Keep this piece")
+  expect tab.is_visible("It’s in My pieces, as “Piece 1”.") and read_shelf(tab) == [first_piece]
+}
+
+test "a link that can't be stored says so" {
+  tab = open_tab("/#piece-echo-first-{finished}")
+  tab.set_storage_full(true)
+  tab.click("Keep this piece")
+  expect tab.has_text(css(".toast"), "couldn’t be kept") and read_shelf(tab).is_empty()
+}

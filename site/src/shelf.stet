@@ -100,11 +100,7 @@ pub fn entry_for_match(entries: [Entry], contest: Contest) -> Entry? {
       and (entry.piece is none) == (find_piece(entries, Transcript.of(contest)) is not none)
   }
 
-  claim if result?.piece is some(piece) {
-    piece.transcript.replay() == contest
-      and not piece.is_link
-      and every other in entries { other.receipt.number < piece.receipt.number }
-  }
+  claim if result?.piece is some(piece) { not piece.is_link and is_new_piece(piece, contest, entries) }
 
   if has_receipt(entries, contest) { return none }
   transcript = Transcript.of(contest)
@@ -116,6 +112,25 @@ pub fn entry_for_match(entries: [Entry], contest: Contest) -> Entry? {
 
   if first is not none { return Entry { receipt, piece: none } }
   Entry { receipt, piece: Piece { receipt, transcript, is_link: false } }
+}
+
+// The entry to add for a link that someone keeps. It's none if the piece is on the shelf.
+pub fn entry_for_link(entries: [Entry], contest: Contest) -> Entry? {
+  require contest.game.phase() == :over
+  claim (result is none) == (find_piece(entries, Transcript.of(contest)) is not none)
+  claim if result is some(entry) { entry.piece is some(piece) and piece.is_link and is_new_piece(piece, contest, entries) }
+
+  transcript = Transcript.of(contest)
+  if find_piece(entries, transcript) is not none { return none }
+  receipt = Receipt { number: next_number(entries), fingerprint: fingerprint(transcript, true) }
+  Entry { receipt, piece: Piece { receipt, transcript, is_link: true } }
+}
+
+// A new piece replays as the match that it was made from, under a number that's never been used.
+spec fn is_new_piece(piece: Piece, contest: Contest, entries: [Entry]) -> Bool {
+  piece.transcript.replay() == contest
+    and piece.own_title.is_empty()
+    and every entry in entries { entry.receipt.number < piece.receipt.number }
 }
 
 fn next_number(entries: [Entry]) -> Int {
