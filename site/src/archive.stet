@@ -10,6 +10,7 @@ live other_tabs = storage.watch(shelf_text.prefix, on.outside_change: read_again
 
 pub var entries = read_entries()
 pub live pieces = shelf.pieces_in(@entries)
+pub live scores = shelf.receipts_in(@entries).filter_map(receipt => receipt.score)
 
 pub fn read_again() { @entries = read_entries() }
 

@@ -71,6 +71,16 @@ pub fn read_shelf(tab: BrowserTab) -> List<Text> {
   })
 }
 
+// Goes to the first screen, and gives each opponent that has a record.
+pub fn read_record(tab: BrowserTab) -> List<Text> {
+  for label in ["Back", "New match"] {
+    if tab.is_visible(role(:button, label)) { tab.click(label) }
+  }
+
+  names = tab.texts(css("label:has(.record) b"))
+  List.filled_by(names.size, at => "{names[at]}: {tab.texts(css(".record"))[at]}")
+}
+
 // These two need the shelf to be open.
 pub fn rename_piece(tab: BrowserTab, title: Str, typed: Str) {
   tab.click("Rename {title}")

@@ -7,6 +7,7 @@ import unicode
 import ./contest { Contest, Setup }
 import ./game { Move }
 import ./notation { Transcript }
+import ./record { FinalScore }
 
 pub const longest_title = 40
 
@@ -14,8 +15,8 @@ pub const longest_title = 40
 pub type Title = Text where unicode.grapheme_count(it) <= longest_title
 
 // The part of an entry that never changes. It outlasts the piece, so that a number is never used
-// again, and a match is never shelved again.
-pub data Receipt { number: Int, fingerprint: Text }
+// again, a match is never shelved again, and the record stays. `score` is for the record.
+pub data Receipt { number: Int, fingerprint: Text, score: FinalScore? }
 
 pub data Piece {
   key receipt: Receipt,
@@ -76,6 +77,25 @@ pub fn pieces_in(entries: [Entry]) -> List<Piece> {
   pieces.reversed()
 }
 
+// The receipts that make the record: one for each match, even if two tabs stored it at once.
+pub fn receipts_in(entries: [Entry]) -> List<Receipt> {
+  claim every receipt in result {
+    any entry in entries { entry.receipt == receipt }
+  }
+
+  claim every entry in entries {
+    result.count(it => it.fingerprint == entry.receipt.fingerprint) == 1
+  }
+
+  var receipts = List<Receipt>(), seen = Set<Text>()
+  for entry in entries {
+    if not seen.has(entry.receipt.fingerprint) { receipts.push(entry.receipt) }
+    seen.add(entry.receipt.fingerprint)
+  }
+
+  receipts
+}
+
 fn Entry.holds(self, transcript: Transcript) -> Bool {
   @piece is some(piece) and are_one_piece(piece.transcript, transcript)
 }
@@ -97,10 +117,13 @@ pub fn entry_for_match(entries: [Entry], contest: Contest) -> Entry? {
   claim (result is none) == has_receipt(entries, contest)
   claim if result is some(entry) {
     has_receipt([entry], contest)
+      and entry.receipt.score == record.final_score(contest)
       and (entry.piece is none) == (find_piece(entries, Transcript.of(contest)) is not none)
   }
 
-  claim if result?.piece is some(piece) { not piece.is_link and is_new_piece(piece, contest, entries) }
+  claim if result?.piece is some(piece) {
+    not piece.is_link and is_new_piece(piece, contest, entries)
+  }
 
   if has_receipt(entries, contest) { return none }
   transcript = Transcript.of(contest)
@@ -108,6 +131,7 @@ pub fn entry_for_match(entries: [Entry], contest: Contest) -> Entry? {
   receipt = Receipt {
     number: first?.receipt.number else next_number(entries),
     fingerprint: fingerprint(transcript, false),
+    score: record.final_score(contest),
   }
 
   if first is not none { return Entry { receipt, piece: none } }
@@ -118,11 +142,21 @@ pub fn entry_for_match(entries: [Entry], contest: Contest) -> Entry? {
 pub fn entry_for_link(entries: [Entry], contest: Contest) -> Entry? {
   require contest.game.phase() == :over
   claim (result is none) == (find_piece(entries, Transcript.of(contest)) is not none)
-  claim if result is some(entry) { entry.piece is some(piece) and piece.is_link and is_new_piece(piece, contest, entries) }
+  claim if result is some(entry) {
+    entry.receipt.score is none
+      and entry.piece is some(piece)
+      and piece.is_link
+      and is_new_piece(piece, contest, entries)
+  }
 
   transcript = Transcript.of(contest)
   if find_piece(entries, transcript) is not none { return none }
-  receipt = Receipt { number: next_number(entries), fingerprint: fingerprint(transcript, true) }
+  receipt = Receipt {
+    number: next_number(entries),
+    fingerprint: fingerprint(transcript, true),
+    score: none,
+  }
+
   Entry { receipt, piece: Piece { receipt, transcript, is_link: true } }
 }
 

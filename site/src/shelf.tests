@@ -46,3 +46,9 @@ test "removing a piece that two tabs stored at once removes both, and no other" 
   expect entries_for_removal(entries, removed)
     == [0, 2].map(at => Entry { receipt: entries[at].receipt, piece: none })
 }
+
+test "a match that two tabs stored at once counts once" {
+  twice = plain_match("echo-first", 7)
+  entries = entries_after([twice]) + entries_after([plain_match("echo-first", 8), twice])
+  expect receipts_in(entries) == [entries[0].receipt, entries[1].receipt]
+}

@@ -3,6 +3,8 @@
 import json { Json }
 
 import ./notation { Transcript }
+import ./opponent { Opponent }
+import ./record { FinalScore }
 import ./shelf { Entry, Piece, Receipt, Title, fingerprint }
 
 pub const prefix = "piece/"
@@ -10,7 +12,11 @@ pub const prefix = "piece/"
 data Stored { played: Text, is_link: Bool, title: Title }
 Stored is Json { is_saved = true }
 
-pub fn key_of(receipt: Receipt) -> Text { "{prefix}{receipt.number}/{receipt.fingerprint}" }
+pub fn key_of(receipt: Receipt) -> Text {
+  key = "{prefix}{receipt.number}/{receipt.fingerprint}"
+  score = receipt.score else return key
+  "{key}/{score.opponent.name}/{score.own}/{score.rival}"
+}
 
 pub fn value_of(piece: Piece?) -> Text {
   kept = piece else return "null"
@@ -29,9 +35,24 @@ pub fn read(key: Str, value: Str) -> Entry? {
 fn read_receipt(key: Str) -> Receipt? {
   claim if result is some(receipt) { key_of(receipt) == key }
 
-  [number, mark] = (try key.strip_prefix(prefix)).split('/').list() else return none
-  receipt = Receipt { number: try number.to_int(), fingerprint: mark }
+  parts = (try key.strip_prefix(prefix)).split('/').list()
+  [number, mark, ..] = parts else return none
+  receipt = Receipt {
+    number: try number.to_int(),
+    fingerprint: mark,
+    score: read_score(parts[2..]),
+  }
+
   if key_of(receipt) == key { receipt } else { none }
+}
+
+fn read_score(parts: [Str]) -> FinalScore? {
+  [name, own, rival] = parts else return none
+  FinalScore {
+    opponent: try Opponent.from_name(name),
+    own: try own.to_int(),
+    rival: try rival.to_int(),
+  }
 }
 
 fn read_piece(receipt: Receipt, value: Str) -> Piece? {

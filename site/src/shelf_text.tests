@@ -1,6 +1,6 @@
 import ./helpers { plain_match }
 
-const key = "piece/1/99d6a7fe8ec4d05a2bed"
+const key = "piece/1/99d6a7fe8ec4d05a2bed/echo/16/34"
 
 const value = `{"played":"echo-first-7-0a0a0a0a0a0a0a0a0a0a0a0a0a0a0a0a0a0a0a0a0a0a0z0z","is_link":false,"title":""}`
 

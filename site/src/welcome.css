@@ -27,6 +27,7 @@ label {
 label:has(:checked) { border-color: var(--lamp); background: #f2bd6614 }
 label b { display: block; font: 1.15rem/1.25 var(--font-heading) }
 label small { color: var(--dim) }
+label .record { display: block; margin-top: 0.1rem; color: var(--lamp) }
 .primary { min-width: 9rem }
 .row > :global(button) { min-height: 2.75rem }
 

@@ -1,11 +1,14 @@
 // The first screen, where the dial plays a silent phrase by itself.
+import ./archive
 import ./cards { Card }
 import ./dial { Dial }
 import ./help
 import ./my_pieces { ShelfButton }
 import ./opponent { Opponent }
+import ./record { Record }
 import ./scene { scene_on }
 import ./session
+import ./words { with_minus }
 
 const phrase = [
   Card { pitch: 0, register: :low },
@@ -53,6 +56,7 @@ view Choices() {
         <Choice
           title={opponent.title}
           detail={opponent.manner}
+          past={record.against(opponent, archive.scores)}
           is_chosen={@chosen == opponent}
           on.choose={@chosen = opponent}
         />
@@ -77,7 +81,7 @@ view Choices() {
   </form>
 }
 
-view Choice(title: Str, detail: Str, is_chosen: Bool, on.choose) {
+view Choice(title: Str, detail: Str, is_chosen: Bool, on.choose, past: Record? = none) {
   <label>
     <input
       type="radio"
@@ -86,6 +90,15 @@ view Choice(title: Str, detail: Str, is_chosen: Bool, on.choose) {
       checked={is_chosen}
       on.change={on.choose()}
     />
-    <span><b>{title}</b><small>{detail}</small></span>
+    <span>
+      <b>{title}</b>
+      <small>{detail}</small>
+      if past is some(tally) {
+        <small class="record">
+          "{tally.wins.with_noun("win", "wins")}, {tally.losses.with_noun("loss", "losses")}, "
+          "{tally.draws.with_noun("draw", "draws")}, best {with_minus(tally.best)}"
+        </small>
+      }
+    </span>
   </label>
 }

@@ -1,0 +1,63 @@
+import test_tabs { open_tab }
+
+import ./page_helpers {
+  Listener, end_with, finished, on_turn_24, open_match, open_with_first_piece, read_record,
+  read_shelf, remove_piece, try_from,
+}
+import ./speaker { Speaker }
+
+with test_tabs, Speaker = Listener {}
+
+const one_loss = "Echo: 0 wins, 1 loss, 0 draws, best 35"
+
+test "a saved match counts once, through reloads and tabs, and against its own opponent alone" {
+  expect read_record(open_tab("/")).is_empty()
+  tab = open_with_first_piece()
+  tab.reload()
+  expect read_record(tab) == [one_loss] and read_record(open_tab("/")) == [one_loss]
+}
+
+test "a win or a draw counts once in both of the tabs that saw it" {
+  _ = open_with_first_piece()
+  tab = open_match(on_turn_24)
+  other = open_tab("/")
+  (card, line) = each(
+    ("middle B♭", "Drip: 1 win, 0 losses, 0 draws, best 40"),
+    ("high F♯", "Drip: 0 wins, 0 losses, 1 draw, best 36"),
+  )
+  end_with(tab, card)
+  expect read_record(tab) == [line, one_loss] and read_record(other) == [line, one_loss]
+}
+
+test "the best score is the highest of one's own, even below zero" {
+  tab = open_match("drip-second-1-{"0a".repeat(22)}0z0z")
+  expect read_record(tab) == ["Drip: 0 wins, 1 loss, 0 draws, best −10"]
+  for last_play in [1, 2, 0] { open_match("{on_turn_24}{last_play}z").close() }
+
+  expect read_record(tab) == ["Drip: 2 wins, 2 losses, 0 draws, best 40"]
+}
+
+test "a friend, a link and a second try never count, and removing a piece changes nothing" {
+  open_match("friend-first-1-{"0a".repeat(22)}0z0z").close()
+  tab = open_with_first_piece()
+  tab.click("Turn by turn")
+  try_from(tab, 23)
+  end_with(tab, "high E")
+  open_tab("/#piece-{on_turn_24}1z").click("Keep this piece")
+  expect read_shelf(tab).size == 4
+  remove_piece(tab, "Piece 2")
+  open_tab("/#piece-echo-first-{finished}").click("Keep this piece")
+  tab.reload()
+  expect read_record(tab) == [one_loss]
+}
+
+test "a match counts though its piece was kept from a link first" {
+  tab = open_match(on_turn_24)
+  open_tab("/#piece-{on_turn_24}1z").click("Keep this piece")
+  end_with(tab, "middle B♭")
+  expect read_record(tab) == ["Drip: 1 win, 0 losses, 0 draws, best 40"]
+  expect read_shelf(tab) == ["Piece 1: Amber 40, Azure 36"]
+  remove_piece(tab, "Piece 1")
+  tab.reload()
+  expect read_shelf(tab).is_empty()
+}
