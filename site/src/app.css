@@ -12,6 +12,8 @@
   padding: 0.5rem 1.5rem 0.2rem;
 }
 
+.unkept { margin: 0 }
+
 .broken-link {
   display: grid;
   gap: 1rem;

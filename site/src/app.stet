@@ -36,6 +36,13 @@ claim before session.save(next) {
   }
 }
 
+// A finished match is replaced only once it's been shelved, or someone has agreed to lose it.
+claim before session.save(next) {
+  if session.contest is some(was) and was.game.phase() == :over {
+    next == was or archive.keep_match(was) returned true or question.agrees_to_give_up(was) returned true
+  }
+}
+
 // A piece is removed only after a yes about that very piece.
 claim before archive.remove(piece) { question.agrees_to_remove(piece) returned true }
 
@@ -72,6 +79,12 @@ view Page() {
 
 view OwnMatch(contest: Contest) {
   <Room key={contest.setup} contest={contest} on.leave={session.leave_table()}>
+    if session.is_unkept {
+      <p class="alert warning unkept" role="alert">
+        "This piece couldn’t be kept, since the browser’s storage is full or turned off. To hold on "
+        "to it, copy its link."
+      </p>
+    }
     if contest.game.phase() == :over {
       <Recital contest={contest} starts_playing={session.has_just_ended} is_link={false}>
         <button on.click={session.start(contest.setup.opponent)}>

@@ -1,8 +1,9 @@
+import json
 import test_tabs { BrowserTab, css, open_blank_tab, open_tab }
 
 import ./page_helpers {
   Listener, end_with, finished, first_piece, on_turn_24, open_match, open_with_first_piece,
-  read_shelf, remove_piece, rename_piece,
+  read_shelf, remove_piece, rename_piece, questions, try_from,
 }
 import ./speaker { Speaker }
 
@@ -95,4 +96,73 @@ test "the question about a piece closes when another tab removes it" {
   other.click("My pieces")
   remove_piece(other, "Piece 1")
   expect tab.count(css("dialog")) == 0
+}
+
+fn end_with_storage_full() -> BrowserTab {
+  open_with_first_piece().close()
+  tab = open_match(on_turn_24)
+  tab.set_storage_full(true)
+  expect not says_unkept(tab)
+  end_with(tab, "middle B♭")
+  expect says_unkept(tab)
+  tab
+}
+
+fn says_unkept(tab: BrowserTab) -> Bool { tab.has_text(css("main"), "This piece couldn’t be kept") }
+
+test "a match that can't be stored says so, and every way of replacing it asks first" {
+  tab = end_with_storage_full()
+  way = each("Play again", "New match", "Turn by turn")
+  tab.click(way)
+  if way == "New match" { tab.click("Begin") }
+  if way == "Turn by turn" { try_from(tab, 2) }
+  expect questions(tab) == ["Give up your piece with Drip, which couldn’t be kept?"]
+  tab.click("Keep my match")
+  if way == "New match" { tab.click("Back to my match") }
+  if way == "Turn by turn" { tab.click("Close") }
+  tab.click("Copy a link")
+  expect (tab.copied() else "").ends_with("/#piece-{on_turn_24}1z") and says_unkept(tab)
+  expect read_shelf(tab) == [first_piece]
+}
+
+test "a match that can't be stored can be given up" {
+  tab = end_with_storage_full()
+  for label in ["Play again", "Give it up"] { tab.click(label) }
+
+  expect tab.is_visible("Turn 1 of 24") and not says_unkept(tab)
+}
+
+test "a match that couldn't be stored is shelved once there's room, with no number skipped" {
+  tab = end_with_storage_full()
+  tab.set_storage_full(false)
+  if each(false, true) {
+    tab.click("Play again")
+    expect questions(tab).is_empty()
+      and read_shelf(tab) == ["Piece 2: You 40, Drip 36", first_piece]
+  } else {
+    tab.click("My pieces")
+    remove_piece(tab, "Piece 1")
+    expect read_shelf(tab) == ["Piece 2: You 40, Drip 36"]
+    tab.click("Back")
+    expect not says_unkept(tab)
+  }
+}
+
+test "a saved match that couldn't be shelved is tried again before another tab's takes its place" {
+  tab = open_with_first_piece()
+  tab.set_storage_full(true)
+  tab.store(:local, "match", json.quote("{on_turn_24}1z"))
+  expect says_unkept(tab)
+  tab.set_storage_full(false)
+  tab.store(:local, "match", json.quote("echo-first-9-"))
+  expect read_shelf(tab) == ["Piece 2: You 40, Drip 36", first_piece]
+}
+
+test "a match that's on the shelf needs no question, even if storage has filled up since" {
+  tab = open_with_first_piece()
+  tab.set_storage_full(true)
+  tab.reload()
+  expect not says_unkept(tab)
+  tab.click("Play again")
+  expect questions(tab).is_empty() and tab.is_visible("Turn 1 of 24")
 }

@@ -29,7 +29,7 @@ pub view KeepButton(linked: Contest) {
       toasts.show("It’s in My pieces, as “{piece.title()}”.", kind: :success)
     } else {
       toasts.show(
-        "This piece couldn’t be kept, since the browser has no room for it.",
+        "This piece couldn’t be kept, since the browser’s storage is full or turned off.",
         kind: :error,
       )
     }

@@ -11,6 +11,7 @@ import ./opponent { Opponent }
 import ./question
 import ./scene { Scene, preview_of, scene_on }
 import ./sharing
+import ./shelf
 import ./speaker { Speaker }
 
 // These pauses give people time to follow the computer, and to look at a chord before it goes.
@@ -37,6 +38,11 @@ pub live is_table_showing = @is_at_table and not @is_at_shelf and not sharing.is
 
 // The piece plays by itself when a match ends, but not when someone comes back to it.
 pub var has_just_ended = false
+
+// This is the latest finished match that the browser refused to shelve.
+var refused: Contest? = none
+
+pub live is_unkept = @refused is some(ended) and @contest == ended and not shelf.has_receipt(archive.entries, ended)
 
 // A first press lifts a card, and a second plays it. Pointing at one only shows what it would do.
 pub var lifted: Card? = none
@@ -71,7 +77,7 @@ pub fn try_again(original: Contest, turn: Size) {
 fn random_id() -> u32 { u32(Random.below(1_000_000_000)) }
 
 fn replace_with(next: Contest) {
-  if @contest is some(current) and current.is_at_stake() {
+  if @contest is some(current) and (current.is_at_stake() or not shelve_if_over(current)) {
     ask_first(current, next)
   } else {
     begin(next)
@@ -162,7 +168,22 @@ task carry_on {
 task shelve_when_over {
   restart on @contest
 
-  if @contest is some(current) and current.game.phase() == :over { _ = archive.keep_match(current) }
+  if @contest is some(current) { _ = shelve_if_over(current) }
+}
+
+// Removing a piece may have made room.
+task shelve_once_there_is_room {
+  run while @is_unkept
+  restart on archive.entries
+
+  if @contest is some(current) { _ = shelve_if_over(current) }
+}
+
+// Returns false if the match has ended, and the browser can't store it.
+fn shelve_if_over(contest: Contest) -> Bool {
+  if contest.game.phase() != :over or archive.keep_match(contest) { return true }
+  @refused = contest
+  false
 }
 
 // Saves a move or a new match, and shows it. A tab that's been asleep may have missed another's
@@ -190,6 +211,9 @@ fn save(next: Contest) {
 
 fn follow_other_tab() {
   ask_first.stop()
+
+  // This is the last chance for a piece that only this tab has.
+  if @is_unkept and @contest is some(current) { _ = shelve_if_over(current) }
   @contest = notation.read(@saved.value) else return
   @is_following = true
   @has_just_ended = false
