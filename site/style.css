@@ -36,6 +36,9 @@ h1, h2 { font-family: var(--font-heading); font-weight: 500; letter-spacing: 0 }
 .seat-first { --seat: var(--first) }
 .seat-second { --seat: var(--second) }
 
+/* The host is always amber, whichever seat is theirs. */
+.host-second { --first: var(--moon); --second: var(--lamp) }
+
 @media (prefers-reduced-motion: reduce) {
   *, ::before, ::after { animation: none !important; transition: none !important }
 }

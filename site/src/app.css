@@ -1,6 +1,3 @@
-/* The host is always amber, whichever seat is theirs. */
-.host-second { --first: var(--moon); --second: var(--lamp) }
-
 .room {
   --tank-size: max(24rem, 100dvh - 13.6rem);
   display: grid;
