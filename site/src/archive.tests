@@ -3,7 +3,7 @@ import test_tabs { BrowserTab, css, open_blank_tab, open_tab }
 
 import ./page_helpers {
   Listener, end_with, finished, first_piece, on_turn_24, open_match, open_with_first_piece,
-  read_shelf, remove_piece, rename_piece, questions, try_from,
+  read_shelf, remove_piece, rename_piece, on_turn_13, questions, saved_text, try_from,
 }
 import ./speaker { Speaker }
 
@@ -156,6 +156,20 @@ test "a saved match that couldn't be shelved is tried again before another tab's
   tab.set_storage_full(false)
   tab.store(:local, "match", json.quote("echo-first-9-"))
   expect read_shelf(tab) == ["Piece 2: You 40, Drip 36", first_piece]
+}
+
+test "a tab whose save has failed doesn't replace a match that another has played in since" {
+  tab = end_with_storage_full()
+  if each(false, true) { tab.set_storage_full(false) }
+  tab.store(:local, "match", json.quote(on_turn_13))
+  tab.click("Play again")
+  if not questions(tab).is_empty() { tab.click("Give it up") }
+  expect saved_text(tab) == on_turn_13 and tab.is_visible("Turn 13 of 24")
+  for label in ["New match", "Begin a new match"] { tab.click(label) }
+
+  expect questions(tab) == ["Give up your match against Echo, on turn 13?"]
+  tab.click("Give it up")
+  expect tab.is_visible("Turn 1 of 24")
 }
 
 test "a match that's on the shelf needs no question, even if storage has filled up since" {

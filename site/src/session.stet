@@ -1,4 +1,5 @@
 // The match that's being played, and the card that a player is thinking of.
+import json
 import storage
 
 import ./archive
@@ -23,7 +24,11 @@ const listening_time = 2s
 const follower_delay = 1s
 
 // The browser keeps one match, and every tab follows it.
-live saved = storage.slot("match", "", on.outside_change: follow_other_tab())
+const slot_key = "match"
+live saved = storage.slot(slot_key, "", on.outside_change: follow_other_tab())
+
+// After a save fails, the slot stops following other tabs. This is the last save that it knew of.
+var last_known: Text? = none
 
 pub var contest: Contest? = notation.read(@saved.value)
 var is_following = false
@@ -77,12 +82,14 @@ pub fn try_again(original: Contest, turn: Size) {
 fn random_id() -> u32 { u32(Random.below(1_000_000_000)) }
 
 fn replace_with(next: Contest) {
-  if @contest is some(current) and (current.is_at_stake() or not shelve_if_over(current)) {
+  if @contest is some(current) and would_be_lost(current) {
     ask_first(current, next)
   } else {
     begin(next)
   }
 }
+
+fn would_be_lost(contest: Contest) -> Bool { contest.is_at_stake() or not shelve_if_over(contest) }
 
 action ask_first(current: Contest, next: Contest) {
   skip if running
@@ -90,10 +97,20 @@ action ask_first(current: Contest, next: Contest) {
   if await question.agrees_to_give_up(current) and @contest == current { begin(next) }
 }
 
+// Nobody was asked about a match that this tab has missed, so that's taken up in place of the new one.
 fn begin(next: Contest) {
-  if not advance_to(next) { return }
+  if not advance_to(missed_match() else next) { return }
   @is_at_table = true
   close_shelf()
+}
+
+// What another tab has played since this one's saves began to fail.
+fn missed_match() -> Contest? {
+  stored = Storage.get(:local, slot_key)
+  if not @saved.has_failed or stored == @last_known { return none }
+  @last_known = stored
+  missed = try notation.read(try json.try_decode<Text>(try stored))
+  if would_be_lost(missed) { missed } else { none }
 }
 
 pub fn leave_table() {
@@ -205,6 +222,7 @@ fn advance_to(next: Contest) -> Bool {
 }
 
 fn save(next: Contest) {
+  if not @saved.has_failed { @last_known = Storage.get(:local, slot_key) }
   @saved.set(notation.write(next))
   @contest = next
 }
