@@ -30,6 +30,9 @@ body {
 
 h1, h2 { font-family: var(--font-heading); font-weight: 500; letter-spacing: 0 }
 
+/* These may quote a piece's title, which may be one long word. */
+dialog.confirm h2, .toast { overflow-wrap: anywhere }
+
 :root:has(:modal) { overflow: hidden }
 
 /* Whatever belongs to a player takes its color from --seat. */

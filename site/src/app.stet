@@ -39,7 +39,9 @@ claim before session.save(next) {
 // A finished match is replaced only once it's been shelved, or someone has agreed to lose it.
 claim before session.save(next) {
   if session.contest is some(was) and was.game.phase() == :over {
-    next == was or archive.keep_match(was) returned true or question.agrees_to_give_up(was) returned true
+    next == was
+      or archive.keep_match(was) returned true
+      or question.agrees_to_give_up(was) returned true
   }
 }
 
@@ -80,7 +82,7 @@ view Page() {
 view OwnMatch(contest: Contest) {
   <Room key={contest.setup} contest={contest} on.leave={session.leave_table()}>
     if session.is_unkept {
-      <p class="alert warning unkept" role="alert">
+      <p class="alert warning unkept" role="alert" on.mount={Window.scroll("html", 0, 0)}>
         "This piece couldn’t be kept, since the browser’s storage is full or turned off. To hold on "
         "to it, copy its link."
       </p>
@@ -112,6 +114,7 @@ view Shelf() {
 
 view ShelvedPiece(piece: Piece, on.back) {
   contest = piece.transcript.replay() else panic("the shelf offers only a piece that replays")
+
   <Room contest={contest} on.leave={session.leave_table()}>
     <Recital contest={contest} title={piece.title()} starts_playing={false} is_link={piece.is_link}>
       <button on.click={on.back()}><Icon name={icons.arrow_left}/>"Back to my pieces"</button>

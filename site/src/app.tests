@@ -2,8 +2,8 @@ import random
 import test_tabs { BoundingBox, BrowserTab, css, open_blank_tab, wait }
 
 import ./page_helpers {
-  Listener, between_friends, face, finished, on_turn_13, open_match, play, read_dial, scores,
-  take_turn,
+  Listener, between_friends, end_with, face, finished, on_turn_13, on_turn_24, open_match, play,
+  read_dial, scores, take_turn,
 }
 import ./speaker { Speaker }
 
@@ -101,6 +101,15 @@ test "a second try's label leaves a sideways phone the whole table" {
   tab = open_on_phone("{on_turn_13}-52", width, height)
   expect_whole_table(tab, width, height)
   expect tab.is_visible("Second try")
+}
+
+test "a sideways phone shows that a piece couldn't be kept, without scrolling" {
+  set_time_limit(120s)
+  tab = open_on_phone(on_turn_24, 667, 375)
+  tab.set_storage_full(true)
+  end_with(tab, "middle B♭")
+  screen = BoundingBox { x: 0.0, y: 0.0, width: 667.0, height: 375.0 }
+  expect is_inside(tab.bounding_box(css(".unkept")), screen)
 }
 
 test "a sideways phone shows the whole table at every step of a match" {

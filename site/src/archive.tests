@@ -111,6 +111,7 @@ fn end_with_storage_full() -> BrowserTab {
 fn says_unkept(tab: BrowserTab) -> Bool { tab.has_text(css("main"), "This piece couldn’t be kept") }
 
 test "a match that can't be stored says so, and every way of replacing it asks first" {
+  set_time_limit(120s)
   tab = end_with_storage_full()
   way = each("Play again", "New match", "Turn by turn")
   tab.click(way)

@@ -40,12 +40,24 @@ pub view KeepButton(linked: Contest) {
 
 // Someone who comes back from a piece finds it on the page, with the focus.
 pub view MyPieces(last_opened: Receipt?, on.open: Receipt) {
-  live last_position = archive.pieces.find_where(piece => piece.receipt == last_opened)
+  var last_position = archive.pieces.find_where(piece => piece.receipt == last_opened)
+  var to_focus = last_opened
   var wanted_page = (@last_position else 0) / page_size + 1
   live page_count = max(archive.pieces.size.ceil_div(page_size), 1)
   live page = min(@wanted_page, @page_count)
   live start = (@page - 1) * page_size
   live shown = archive.pieces[@start..min(@start + page_size, archive.pieces.size)]
+
+  fn show_page(number: Int) {
+    @wanted_page = number
+    @to_focus = none
+  }
+
+  fn show_older() {
+    show_page(@page + 1)
+    Window.focus("pieces")
+    Window.scroll("html", 0, 0)
+  }
 
   <div class="shelf" on.mount={if @last_position is none { Window.scroll("html", 0, 0) }}>
     <header>
@@ -55,7 +67,7 @@ pub view MyPieces(last_opened: Receipt?, on.open: Receipt) {
       <h1>"My pieces"</h1>
     </header>
     if @page_count > 1 {
-      <Pagination page={@page} page_count={@page_count} on.change={@wanted_page = value}/>
+      <Pagination label="Pages" page={@page} page_count={@page_count} on.change={show_page(value)}/>
     }
     if archive.pieces.is_empty() {
       <p class="empty">
@@ -63,17 +75,18 @@ pub view MyPieces(last_opened: Receipt?, on.open: Receipt) {
         "someone’s link, and press “Keep this piece”."
       </p>
     }
-    <ul tabindex="-1">
+    <ul id="pieces" tabindex="-1">
       for piece in @shown {
         contest = piece.transcript.replay() else continue
         <Row
           piece={piece}
           contest={contest}
-          has_focus={piece.receipt == last_opened}
+          has_focus={piece.receipt == @to_focus}
           on.open={on.open(piece.receipt)}
         />
       }
     </ul>
+    if @page < @page_count { <button on.click={show_older()}>"Older pieces"</button> }
   </div>
 }
 

@@ -1,10 +1,13 @@
-import test_tabs { css, open_tab, wait }
+import test_tabs { BrowserTab, css, open_blank_tab, open_tab, role, wait }
 
+import ./helpers { plain_match }
 import ./page_helpers {
   Listener, end_with, finished, first_piece, heard, on_turn_13, on_turn_24, open_match,
   open_with_first_piece, questions, read_shelf, remove_piece, rename_piece, saved_text, try_from,
   turns_to_try,
 }
+import ./shelf { Entry }
+import ./shelf_text
 import ./speaker { Speaker }
 
 with test_tabs, Speaker = Listener {}
@@ -206,4 +209,113 @@ test "a link that can't be stored says so" {
   tab.set_storage_full(true)
   tab.click("Keep this piece")
   expect tab.has_text(css(".toast"), "couldn’t be kept") and read_shelf(tab).is_empty()
+}
+
+// A tab with no page yet, in a browser where Piece n was dealt by the seed n.
+fn blank_tab_with_pieces(count: Int) -> BrowserTab {
+  tab = open_blank_tab()
+  var latest = List<Entry>()
+  for seed in 1..=count {
+    entry =
+      shelf.entry_for_match(latest, plain_match("undertow-first", seed)) else panic("it's new")
+    tab.store(:local, shelf_text.key_of(entry.receipt), shelf_text.value_of(entry.piece))
+    latest = [entry]
+  }
+
+  tab
+}
+
+fn titles(tab: BrowserTab) -> List<Text> { tab.texts(css(".shelf h2")) }
+
+fn tab_to(tab: BrowserTab, target: Str) {
+  for _ in 0..80 {
+    if tab.is_focused(target) { return }
+    tab.press("tab")
+  }
+
+  expect tab.is_focused(target)
+}
+
+// Opens, renames and removes the oldest of 500 pieces. `choose` presses a control.
+fn mend_the_oldest(tab: BrowserTab, choose: fn(Str)) {
+  for target in ["My pieces", "Page 25", "Piece 1", "Back to my pieces", "Rename Piece 1"] {
+    choose(target)
+    expect not tab.overflows_horizontally(css("html"))
+    if target == "Piece 1" { expect tab.bounding_box(css(".title")).y >= 0.0 }
+  }
+
+  long = "W".repeat(40)
+  tab.type("Title", long)
+  for target in ["Save", long, "Back to my pieces", "Remove {long}", "Remove it"] {
+    choose(target)
+    expect not tab.overflows_horizontally(css("html, dialog"))
+  }
+
+  expect titles(tab) == List.filled_by(19, i => "Piece {20 - i}")
+}
+
+test "the oldest of 500 pieces can be opened, renamed and removed by keys" {
+  set_time_limit(240s)
+  tab = blank_tab_with_pieces(500)
+  tab.resize(1280, 720)
+  tab.visit("/")
+  mend_the_oldest(tab, target => {
+    tab_to(tab, target)
+    tab.press("enter")
+  })
+
+  expect tab.is_focused(css(".shelf ul"))
+}
+
+test "the oldest of 500 pieces can be opened, renamed and removed by touch" {
+  set_time_limit(240s)
+  (width, height) = each((390, 844), (667, 375))
+  tab = blank_tab_with_pieces(500)
+  tab.add_touch_screen()
+  tab.resize(width, height)
+  tab.visit("/")
+  mend_the_oldest(tab, target => tab.tap(target))
+}
+
+test "the pages have every piece once, but for one whose moves are damaged" {
+  set_time_limit(240s)
+  tab = blank_tab_with_pieces(500)
+  key = tab.stored_keys(:local).first_where(it => it.starts_with("piece/500/"))
+    else panic("it's stored")
+  tab.store(:local, key, tab.stored(:local, key)?.replace("0z0z", "0z1z"))
+  tab.visit("/")
+  tab.click("My pieces")
+  var listed = titles(tab)
+  for _ in 1..25 {
+    tab.click("Older pieces")
+    listed.append(titles(tab))
+  }
+
+  expect not tab.is_visible("Older pieces")
+    and listed == List.filled_by(499, i => "Piece {499 - i}")
+
+  // Its number stays used.
+  open_with_first_piece().close()
+  tab.click("Page 1")
+  expect titles(tab)[..2] == ["Piece 501", "Piece 499"]
+}
+
+test "removing the only piece of the last page shows the page before" {
+  tab = blank_tab_with_pieces(21)
+  tab.visit("/")
+  for label in ["My pieces", "Next page"] { tab.click(label) }
+
+  remove_piece(tab, "Piece 1")
+  expect titles(tab).size == 20 and tab.count(role(:navigation)) == 0
+}
+
+test "the piece that was opened gets the focus back just once" {
+  tab = blank_tab_with_pieces(21)
+  tab.visit("/")
+  for label in ["My pieces", "Page 2", "Piece 1", "Back to my pieces"] { tab.click(label) }
+
+  expect tab.is_focused("Piece 1")
+  for label in ["Page 1", "Page 2"] { tab.click(label) }
+
+  expect tab.is_focused("Page 2")
 }
