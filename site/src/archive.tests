@@ -1,9 +1,10 @@
 import json
-import test_tabs { BrowserTab, css, open_blank_tab, open_tab }
+import random
+import test_tabs { BrowserTab, css, open_blank_tab, open_tab, role, wait }
 
 import ./page_helpers {
   Listener, end_with, finished, first_piece, on_turn_24, open_match, open_with_first_piece,
-  read_shelf, remove_piece, rename_piece, on_turn_13, questions, saved_text, try_from,
+  read_shelf, remove_piece, rename_piece, on_turn_13, questions, read_record, saved_text, try_from,
 }
 import ./speaker { Speaker }
 
@@ -180,4 +181,104 @@ test "a match that's on the shelf needs no question, even if storage has filled 
   expect not says_unkept(tab)
   tab.click("Play again")
   expect questions(tab).is_empty() and tab.is_visible("Turn 1 of 24")
+}
+
+// These are the four ways for that last turn against Drip to go, by the card's place in the hand.
+const last_scores = [39, 40, 33, 36]
+
+// A plain model of the shelf and the record, in which a piece is known by its last card.
+data ModelPiece { slot: Int, number: Int, title: Text, players: Text }
+data Model { pieces: List<ModelPiece> = [], last_number: Int = 0, counted: List<Int> = [] }
+
+fn Model.shelve(edit self, slot: Int, players: Str) {
+  if @pieces.any(piece => piece.slot == slot) { return }
+  @last_number += 1
+  @pieces.insert(0, ModelPiece {
+    slot,
+    number: @last_number,
+    title: "Piece {@last_number}",
+    players,
+  })
+}
+
+fn Model.record(self) -> List<Text> {
+  own = @counted.map(slot => last_scores[slot])
+  best = own.max() else return []
+  wins = own.count(it => it > 36).with_noun("win", "wins")
+  losses = own.count(it => it < 36).with_noun("loss", "losses")
+  ["Drip: {wins}, {losses}, {own.count(it => it == 36).with_noun("draw", "draws")}, best {best}"]
+}
+
+type Deed = finish | keep_link | try_again | rename | remove | reload
+
+fn act(tab: BrowserTab, edit model: Model, deed: Deed, slot: Int) {
+  score = last_scores[slot]
+  at = model.pieces.find_where(piece => piece.slot == slot)
+  match deed {
+    :finish => {
+      tab.store(:local, "match", json.quote("{on_turn_24}{slot}"))
+      tab.reload()
+      wait(4s)
+      if model.counted.has(slot) { return }
+      model.counted.push(slot)
+      model.shelve(slot, "You {score}, Drip 36")
+    }
+    :keep_link => {
+      tab.visit("/#piece-{on_turn_24}{slot}z")
+      for label in ["Keep this piece", "Make your own"] { tab.click(label) }
+
+      model.shelve(slot, "Amber {score}, Azure 36")
+    }
+    :try_again => {
+      original = model.pieces.first_where(piece => piece.players.starts_with("You")) else return
+      _ = read_shelf(tab)
+      for label in [original.title[..], "Turn by turn"] { tab.click(label) }
+
+      try_from(tab, 24)
+      for _ in 0..2 { tab.press("{slot + 1}") }
+
+      wait(4s)
+      model.shelve(slot, "You {score}, Drip 36, Second try")
+    }
+    :rename => {
+      edit piece = model.pieces[at else return]
+      _ = read_shelf(tab)
+      title = "Take {piece.number} of {model.last_number}"
+      rename_piece(tab, piece.title, title)
+      piece.title = title
+    }
+    :remove => {
+      removed = model.pieces.remove(at else return)
+      _ = read_shelf(tab)
+      remove_piece(tab, removed.title)
+    }
+    :reload => tab.reload()
+  }
+}
+
+test "whatever two tabs do, awake or asleep, the shelf and the record are those of a plain model" {
+  set_time_limit(240s)
+  tabs = [open_tab("/"), open_tab("/")]
+  var model = Model {}, rng = random.new(each(0..4))
+  for _ in 0..25 {
+    tab = tabs[rng.below(2)]
+
+    // Both tabs miss one deed, and then one of them ends a match or keeps a link.
+    if rng.below(3) == 0 {
+      (missed, slot) = (Deed.all[rng.below(6)], rng.below(4))
+      while_asleep(tab, other => act(other, edit model, missed, slot))
+      act(tab, edit model, Deed.all[rng.below(2)], rng.below(4))
+      for either in tabs {
+        either.hide()
+        either.show()
+      }
+    } else {
+      act(tab, edit model, Deed.all[rng.below(6)], rng.below(4))
+    }
+
+    for either in tabs {
+      expect read_record(either) == model.record()
+      expect read_shelf(either) == model.pieces.map(piece => "{piece.title}: {piece.players}")
+    }
+  }
 }
