@@ -48,6 +48,13 @@ claim before session.save(next) {
 // A piece is removed only after a yes about that very piece.
 claim before archive.remove(piece) { question.agrees_to_remove(piece) returned true }
 
+claim never uses archive.store except [
+  archive.keep_match,
+  archive.keep_link,
+  archive.rename,
+  archive.remove,
+]
+
 claim never uses Storage.set except [
   session.save,
   archive.store,

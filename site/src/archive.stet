@@ -27,6 +27,13 @@ fn read_entries() -> List<Entry> {
 
 // Returns false if the browser couldn't store it.
 fn store(entry: Entry) -> Bool {
+  // It writes that entry's key alone, and never deletes it.
+  claim before Storage.set(_, key, value) {
+    key == shelf_text.key_of(entry.receipt) and value == shelf_text.value_of(entry.piece)
+  }
+
+  claim if result { Storage.set returned true }
+
   is_stored =
     Storage.set(:local, shelf_text.key_of(entry.receipt), shelf_text.value_of(entry.piece))
   read_again()
@@ -35,24 +42,40 @@ fn store(entry: Entry) -> Bool {
 
 // Shelves a finished match, unless that's been done before. Returns false if it couldn't be stored.
 pub fn keep_match(contest: Contest) -> Bool {
+  claim before store(entry) {
+    read_again called and entry == shelf.entry_for_match(@entries, contest)
+  }
+
+  claim if result { store returned true or shelf.has_receipt(@entries, contest) }
+
   read_again()
   store(shelf.entry_for_match(@entries, contest) else return true)
 }
 
 // Returns false if it couldn't be stored.
 pub fn keep_link(contest: Contest) -> Bool {
+  claim before store(entry) {
+    read_again called and entry == shelf.entry_for_link(@entries, contest)
+  }
+
   read_again()
   store(shelf.entry_for_link(@entries, contest) else return true)
 }
 
 // Returns false if it couldn't be stored.
 pub fn rename(receipt: Receipt, title: Title) -> Bool {
+  claim before store(entry) {
+    read_again called and entry == shelf.entry_for_title(@entries, receipt, title)
+  }
+
   read_again()
   store(shelf.entry_for_title(@entries, receipt, title) else return true)
 }
 
 // Returns false if the browser refused.
 pub fn remove(piece: Piece) -> Bool {
+  claim before store(entry) { read_again called and entry.piece is none }
+
   read_again()
   for entry in shelf.entries_for_removal(@entries, piece) {
     if not store(entry) { return false }

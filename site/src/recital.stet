@@ -15,7 +15,13 @@ import ./turn_table { TurnsButton }
 import ./words { with_minus }
 
 // Only a shelved piece has a title. The children are the buttons for what to do next.
-pub view Recital(contest: Contest, starts_playing: Bool, is_link: Bool, children: view(), title: Str = "") {
+pub view Recital(
+  contest: Contest,
+  starts_playing: Bool,
+  is_link: Bool,
+  children: view(),
+  title: Str = "",
+) {
   var is_playing = starts_playing
   var seek_count = 0
 

@@ -47,7 +47,8 @@ pub var has_just_ended = false
 // This is the latest finished match that the browser refused to shelve.
 var refused: Contest? = none
 
-pub live is_unkept = @refused is some(ended) and @contest == ended and not shelf.has_receipt(archive.entries, ended)
+pub live is_unkept =
+  @refused is some(ended) and @contest == ended and not shelf.has_receipt(archive.entries, ended)
 
 // A first press lifts a card, and a second plays it. Pointing at one only shows what it would do.
 pub var lifted: Card? = none
@@ -82,10 +83,11 @@ pub fn try_again(original: Contest, turn: Size) {
 fn random_id() -> u32 { u32(Random.below(1_000_000_000)) }
 
 fn replace_with(next: Contest) {
-  if @contest is some(current) and would_be_lost(current) {
+  shown = copy @contest
+  if shown is some(current) and would_be_lost(current) {
     ask_first(current, next)
   } else {
-    begin(next)
+    begin(shown, next)
   }
 }
 
@@ -94,12 +96,13 @@ fn would_be_lost(contest: Contest) -> Bool { contest.is_at_stake() or not shelve
 action ask_first(current: Contest, next: Contest) {
   skip if running
 
-  if await question.agrees_to_give_up(current) and @contest == current { begin(next) }
+  if await question.agrees_to_give_up(current) { begin(copy current, next) }
 }
 
-// Nobody was asked about a match that this tab has missed, so that's taken up in place of the new one.
-fn begin(next: Contest) {
-  if not advance_to(missed_match() else next) { return }
+// Nobody was asked about a match that this tab has missed, so that's taken up in place of the new
+// one.
+fn begin(shown: Contest?, next: Contest) {
+  if not advance_to(shown, missed_match() else next) { return }
   @is_at_table = true
   close_shelf()
 }
@@ -161,8 +164,9 @@ pub fn play_lifted() {
 }
 
 pub fn choose(move: Move) {
-  var next = copy @contest else return
-  if not (next.choose(move) and advance_to(next)) { return }
+  shown = copy @contest else return
+  var next = copy shown
+  if not (next.choose(move) and advance_to(shown, next)) { return }
 
   // The card that had the focus has gone, and the draft is what comes next.
   if move is :play(_) { Window.focus("market") }
@@ -176,9 +180,10 @@ task carry_on {
   if current.awaits_person() or current.game.phase() == :over { return }
   await sleep(if current.game.phase() == :playing { thinking_time } else { listening_time })
   if @is_following { await sleep(follower_delay) }
-  var next = copy @contest else return
+  shown = copy @contest else return
+  var next = copy shown
   next.carry_on()
-  _ = advance_to(next)
+  _ = advance_to(shown, next)
 }
 
 // This covers a match that was already saved, or that ends in another tab, as well as this tab's.
@@ -203,10 +208,9 @@ fn shelve_if_over(contest: Contest) -> Bool {
   false
 }
 
-// Saves a move or a new match, and shows it. A tab that's been asleep may have missed another's
-// save. Then this returns false, and shows that save instead.
-fn advance_to(next: Contest) -> Bool {
-  shown = copy @contest
+// Saves a move or a new match in place of `shown`. A tab that's been asleep may have missed
+// another's save. Then this returns false, and shows that save instead.
+fn advance_to(shown: Contest?, next: Contest) -> Bool {
   @saved.read_again()
   if @contest != shown { return false }
 

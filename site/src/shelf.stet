@@ -67,14 +67,51 @@ pub fn pieces_in(entries: [Entry]) -> List<Piece> {
     }
   }
 
-  var pieces = List<Piece>(), seen = Set<(u32, List<Move>)>()
-  for piece in entries.filter_map(entry => entry.piece).sorted_by(piece => piece.receipt.number) {
-    identity = (piece.transcript.setup.seed, piece.transcript.moves)
-    if not seen.has(identity) { pieces.push(piece) }
-    seen.add(identity)
+  oldest_first = entries.filter_map(entry => entry.piece).sorted_by(piece => piece.receipt.number)
+  first_of_each(oldest_first).reversed()
+}
+
+fn first_of_each(stored: [Piece]) -> List<Piece> {
+  proved require is_oldest_first(stored)
+  claim is_oldest_first(result) and are_all_different(result)
+  claim every piece in result { stored.has(piece) }
+  claim every other in stored {
+    any piece in result { identity(piece) == identity(other) }
   }
 
-  pieces.reversed()
+  var pieces = List<Piece>(), seen = Set<(u32, List<Move>)>()
+  for at, next in stored {
+    invariant is_oldest_first(pieces) and are_all_different(pieces)
+    invariant every piece in pieces { stored[..at].has(piece) }
+    invariant every id: (u32, List<Move>) {
+      seen.has(id) == any piece in pieces { identity(piece) == id }
+    }
+
+    invariant every other in stored[..at] { seen.has(identity(other)) }
+
+    if not seen.has(identity(next)) { pieces.push(next) }
+    seen.add(identity(next))
+  }
+
+  pieces
+}
+
+fn identity(piece: Piece) -> (u32, List<Move>) {
+  (piece.transcript.setup.seed, piece.transcript.moves)
+}
+
+spec fn is_oldest_first(pieces: [Piece]) -> Bool {
+  every later in 0..pieces.size {
+    every earlier in 0..later {
+      pieces[earlier].receipt.number <= pieces[later].receipt.number
+    }
+  }
+}
+
+spec fn are_all_different(pieces: [Piece]) -> Bool {
+  every later in 0..pieces.size {
+    every earlier in 0..later { identity(pieces[earlier]) != identity(pieces[later]) }
+  }
 }
 
 // The receipts that make the record: one for each match, even if two tabs stored it at once.
@@ -122,7 +159,7 @@ pub fn entry_for_match(entries: [Entry], contest: Contest) -> Entry? {
   }
 
   claim if result?.piece is some(piece) {
-    not piece.is_link and is_new_piece(piece, contest, entries)
+    result?.receipt == piece.receipt and not piece.is_link and is_new_piece(piece, contest, entries)
   }
 
   if has_receipt(entries, contest) { return none }
@@ -145,6 +182,7 @@ pub fn entry_for_link(entries: [Entry], contest: Contest) -> Entry? {
   claim if result is some(entry) {
     entry.receipt.score is none
       and entry.piece is some(piece)
+      and piece.receipt == entry.receipt
       and piece.is_link
       and is_new_piece(piece, contest, entries)
   }

@@ -1,3 +1,4 @@
+import ./contest { Contest, Setup }
 import ./helpers { plain_match }
 
 const key = "piece/1/99d6a7fe8ec4d05a2bed/echo/16/34"
@@ -25,4 +26,22 @@ test "a damaged piece is left out, even if its moves are still legal, and its re
 
 test "another key is no entry" {
   expect read(each("match", "piece/", "piece/x/00", "piece/01/00", "piece/1/00/0"), value) is none
+}
+
+test "an entry reads back, whoever played and whatever its title" (
+  setup: Setup,
+  title: Title,
+  is_link: Bool,
+) {
+  contest = Contest.replay(setup, plain_match("echo-first", 7).moves) else panic("it was refused")
+  added = if is_link {
+    shelf.entry_for_link([], contest)
+  } else {
+    shelf.entry_for_match([], contest)
+  }
+
+  first = added else panic("it had no entry")
+  entry = shelf.entry_for_title([first], first.receipt, title) else panic("it wasn't renamed")
+  expect read(key_of(entry.receipt), value_of(entry.piece)) == entry
+  expect read(key_of(entry.receipt), value_of(none)) == Entry { ..entry, piece: none }
 }

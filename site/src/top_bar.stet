@@ -11,7 +11,9 @@ pub view TopBar(contest: Contest, on.leave) {
   <header>
     <h1>"Cards in the Cistern"</h1>
     <div class="standing">
-      if @is_under_way { <p class="turn">"Turn {contest.game.turn + 1} of {turn_count}"</p> }
+      if @is_under_way {
+        <p class="turn">"Turn {contest.game.turn + 1} of {turn_count}"</p>
+      }
       if contest.setup.is_second_try() { <span class="badge primary">"Second try"</span> }
     </div>
     <div class="tools">
