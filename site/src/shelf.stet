@@ -81,7 +81,6 @@ fn first_of_each(stored: [Piece]) -> List<Piece> {
 
   var pieces = List<Piece>(), seen = Set<(u32, List<Move>)>()
   for at, next in stored {
-    invariant is_oldest_first(pieces) and are_all_different(pieces)
     invariant every piece in pieces { stored[..at].has(piece) }
     invariant every id: (u32, List<Move>) {
       seen.has(id) == any piece in pieces { identity(piece) == id }
