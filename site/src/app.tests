@@ -103,6 +103,16 @@ test "a second try's label leaves a sideways phone the whole table" {
   expect tab.is_visible("Second try")
 }
 
+test "a second try can be begun by touch on a phone held either way, with no scrolling sideways" {
+  set_time_limit(120s)
+  (width, height) = each((390, 844), (667, 375), (800, 380), (881, 400))
+  tab = open_on_phone("undertow-first-{finished}", width, height)
+  tab.tap("Turn by turn")
+  expect not tab.overflows_horizontally(css("dialog, dialog div:has(> table)"))
+  tab.tap(css("[aria-description='Turn 23']"))
+  expect tab.is_visible("Turn 23 of 24") and tab.bounding_box(css("html")).y == 0.0
+}
+
 test "a sideways phone shows that a piece couldn't be kept, without scrolling" {
   set_time_limit(120s)
   tab = open_on_phone(on_turn_24, 667, 375)

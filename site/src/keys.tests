@@ -1,7 +1,9 @@
 import test_tabs { css, open_tab, wait }
 
 import ./notation
-import ./page_helpers { Listener, between_friends, open_match, saved_match, scores }
+import ./page_helpers {
+  Listener, between_friends, open_match, open_with_first_piece, saved_match, scores,
+}
 import ./speaker { Speaker }
 
 with test_tabs, Speaker = Listener {}
@@ -66,4 +68,17 @@ test "a key that's held down only lifts its card" {
   tab.key_repeat("1")
   tab.key_up("1")
   expect tab.count(css(".note")) == 0 and tab.is_visible("Play it")
+}
+
+test "a second try can be begun and played with the keys" {
+  tab = open_with_first_piece()
+  tab.press_in("Turn by turn", "enter")
+  last_turn = css("[aria-description='Turn 23']")
+  for _ in 0..24 {
+    if not tab.is_focused(last_turn) { tab.press("tab") }
+  }
+
+  for key in ["enter", "3", "3"] { tab.press(key) }
+
+  expect tab.is_visible("Second try") and scores(tab) == ["35", "45"]
 }

@@ -2,8 +2,8 @@
 header { display: flex; align-items: center; justify-content: space-between; margin-bottom: 0.8rem }
 h2 { margin: 0; font-size: 1.5rem }
 
-/* On a phone, a turn takes two lines: who played what for how much, and then what it made. */
-@media (max-width: 760px) {
+/* Where the columns wouldn't fit, a turn takes two lines: its play and points, and what it made. */
+@media (max-width: 880px) {
   .turns { padding: 0.9rem }
   header { margin-bottom: 0.2rem }
   .turns :global(.table-order) { display: flex; align-items: center; gap: 0.5rem }
