@@ -6,7 +6,7 @@ h2 { margin: 0; font-size: 1.5rem }
 @media (max-width: 880px) {
   .turns { padding: 0.9rem }
   header { margin-bottom: 0.2rem }
-  .turns :global(.table-order) { display: flex; align-items: center; gap: 0.5rem }
+  .turns :global(.table-order) { display: flex; align-items: center; gap: 0.5rem; white-space: nowrap }
   .turns :global(thead) { display: none }
   .turns :global(:is(table, tbody)) { display: block }
   .turns :global(tbody tr) {
@@ -17,7 +17,15 @@ h2 { margin: 0; font-size: 1.5rem }
     padding: 0.25rem 0;
     border-bottom: 1px solid var(--line);
   }
-  .turns :global(td) { display: block; height: auto; margin: 0; padding: 0; border: 0 }
+  .turns :global(td) {
+    display: block;
+    width: auto;
+    max-width: none;
+    height: auto;
+    margin: 0;
+    padding: 0;
+    border: 0;
+  }
   .turns :global(:is(tr, td)::before) { content: none }
   .turns :global(td[data-label="Turn"]) { color: var(--dim); text-align: start }
   .turns :global(td[data-label="Made"]) {
