@@ -3,7 +3,8 @@
 A card game for two, in which every card is a note that keeps ringing in a stone tank. Finish a
 shape on the dial with whatever still echoes, and you score a chord. At the end the whole match
 plays back as a slow piece, which you can save as a WAV file or send as a link. The page
-synthesizes all of its sound.
+synthesizes all of its sound. Every piece is kept on a shelf, from which you can hear it again, or
+take its match up from any turn of yours.
 
 Pick one of three computer opponents, or a friend at the same screen. Press a card to hear it and
 see its shape, press it again to play it, and then draft one of the three face-up cards. The keys
@@ -11,11 +12,19 @@ are 1 to 4 for the hand, A, S and D for the draft, and ? for the rules.
 
     stet run --watch      # serves it at http://127.0.0.1:8080
     stet test             # needs Node 22.15 or later, and Chromium
-    stet test --scripts   # also listens to the built page, which needs Python 3.10 or later
+    stet test --scripts   # also drives the built page, which needs Python 3.10 or later
     stet prove
     stet release          # writes the site to site/dist
 
 It's written in Stet, whose pages are experimental. It has been tried only in Chromium.
+
+## Open questions
+
+- Should a second try that ends exactly as a removed piece did be shelved? "Every match that ends
+  goes there" and "a removed piece never comes back by itself" both apply. It's shelved, under a new
+  number, since someone played it on purpose and it's easy to remove again.
+- Should replacing a second try ask before anyone has played a new card in it? It does, since the
+  match has a person's earlier plays in it.
 
 ## The rules
 
@@ -40,6 +49,8 @@ It's written in Stet, whose pages are experimental. It has been tried only in Ch
 - A new match asks first, if the kept one is unfinished and a person has played a card in it. That
   goes for a match that the browser couldn't save, too. The match waits for the answer, and keeping
   it changes nothing. If another tab changes the save, the question closes and nothing is replaced.
+- A tab whose save has failed stops following the others. If one of them has a match to lose by the
+  time that this tab begins a new one, it shows that match instead.
 - A link holds a finished match, names its players Amber and Azure, and leaves the visitor's own
   match alone.
 - Turning the sound off silences every tab within half a second, echo and all, and turning it on
@@ -66,7 +77,8 @@ It's written in Stet, whose pages are experimental. It has been tried only in Ch
 - A second try begins just before a play that a person made, in any piece but a link's. It's a new
   match, in which the earlier plays count as played, so replacing it asks first.
 - Every tab shows the same shelf and record, and a change in one undoes no other piece's. If an open
-  piece is removed, its tab returns to the shelf.
+  piece is removed, its tab returns to the shelf. A browser has no lock on its storage, so two
+  pieces that two tabs add within a few milliseconds could share a number. Both are kept.
 - No piece is dropped to make room. If a finished match can't be stored, the page says so, asks
   before a new match replaces it, and tries again then and whenever the shelf changes.
 - A damaged piece is left out. Its number stays used, and its match stays in the record.
@@ -99,6 +111,25 @@ Each of these holds for every call that returns, and says where its proof stops.
   save anything but that match and further moves, unless the question about that very match was
   answered yes. This rests on Stet's experimental model of a page. That a tab holds the newest save,
   what the question says, and that it isn't asked needlessly, are only tested.
+- **The shelf.** Whatever entries are read, the list has each of their pieces once, highest number
+  first. A match that has had an entry gets no other, even if its piece is gone. A new piece replays
+  as the match that ended, and has a higher number than any entry. Renaming changes just that
+  title, and can't bring a piece back. Removing empties just that piece's entries. A stored piece is
+  read only if it agrees with the fingerprint in its key. Matches are told apart by that 80-bit
+  fingerprint, and nothing proves that two can't share one. That an entry reads back as it was
+  written, and that a match is shelved as soon as it ends, are only tested.
+- **Keeping pieces.** No screen can replace the finished match that its tab holds, unless that has
+  an entry or someone has agreed to lose it. A piece is removed only after a yes about it. Each
+  change reads the shelf afresh, writes only an entry's own key, and deletes none. These rest on
+  Stet's experimental model of a page. That a removal stores the entries that the rule gives is only
+  tested.
+- **The record.** A match's entry has the host's score and the opponent's, unless it was with a
+  friend, a second try or a link. Each match's entry is counted once, and the wins, losses, draws
+  and best are those of the scores that are counted. That the first screen shows them is only
+  tested.
+- **Second tries.** One is the game that the original's deal and earlier moves lead to, with the
+  same opponent and seats, waiting for a person's play on the turn that was chosen. Which turns
+  offer one, and its label, are only tested.
 - **Whose move it is.** A person's move is refused on the computer's turn, and the computer never
   moves for a person. A save or a link that's been edited by hand can have any legal moves.
 - **The computer.** Each of its moves is allowed, and is the choice of the match's own opponent.
@@ -139,6 +170,11 @@ Each of these holds for every call that returns, and says where its proof stops.
   there's no click, nothing comes back with the sound, and a new note has its full echo.
 - In generated runs of two tabs, no person's move is lost except by giving up the match that was
   asked about.
+- In generated runs of two tabs that end matches, try again, keep links, rename, remove, reload and
+  sleep, both have the shelf and the record of a plain model. Full storage has tests of its own.
+- Among 500 pieces, the oldest is opened, renamed and removed by keys, and by touch on a phone held
+  either way. site/test/long_shelf.py checks that the built page opens that shelf within a second,
+  and that a piece is kept once room is made in storage that's really full.
 - The notes fade however a match or a piece is left.
 - At five sideways sizes from 640 by 360 to 932 by 430, and through two whole matches, the table is
   on the screen and no hint covers a card's pitch or turns. No real phone has been tried.
@@ -147,8 +183,8 @@ Each of these holds for every call that returns, and says where its proof stops.
 ## What's checked as it runs
 
 A saved match or a link is replayed by the rules each time that it's read, and is refused if any
-move breaks them. Indexes, ranges and `require` lines that the compiler can't prove are guarded, and
-nothing claims that those guards never fail.
+move breaks them. So is a shelved piece, as it's drawn. Indexes, ranges and `require` lines that the
+compiler can't prove are guarded, and nothing claims that those guards never fail.
 
 ## The code
 
@@ -157,13 +193,14 @@ model of the rules is in model.tests, and has to stay apart from the code that i
 
 | Part | Files |
 |-|-|
-| Rules, with no vars or views | cards, echoes, chords, game, opponent, contest, notation |
+| Rules, with no vars or views | cards, echoes, chords, game, opponent, contest, notation, shelf, shelf_text, record |
 | What to show and say | scene, hints, narration, words, geometry |
 | Sound | music composes it, synth makes it, speaker plays it, and recording and wav save it |
-| State | session, preferences, keys, sharing |
-| Screens | app, welcome, board, recital, help, question |
+| State | session, archive, preferences, keys, sharing |
+| Screens | app, welcome, board, recital, my_pieces, help, question |
 | Their parts | dial, tank, rows, card_face, prompt, shapes, roll, turn_table, top_bar |
 
-It uses Stet's look, icons, dialog, toasts, shortcuts and data_table. It leaves out tooltips, since
+It uses Stet's look, icons, dialog, toasts, shortcuts, data_table and its pagination. The shelf is a
+list and not a data_table, since it has one order and no columns. It leaves out tooltips, since
 what a card would do is drawn on the dial, where a finger can get it too. It leaves out tabs and
 menus, since all four choices of opponent fit on the first screen as radio buttons.
