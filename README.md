@@ -2,9 +2,9 @@
 
 A card game for two, in which every card is a note that keeps ringing in a stone tank. Finish a
 shape on the dial with whatever still echoes, and you score a chord. At the end the whole match
-plays back as a slow piece, which you can save as a WAV file or send as a link. The page
-synthesizes all of its sound. Every piece is kept on a shelf, from which you can hear it again, or
-take its match up from any turn of yours.
+plays back as a slow piece, which you can move to a key that suits your voice, save as a WAV file or
+send as a link. The page synthesizes all of its sound. Every piece is kept on a shelf, from which
+you can hear it again, or take its match up from any turn of yours.
 
 Pick one of three computer opponents, or a friend at the same screen. Press a card to hear it and
 see its shape, press it again to play it, and then draft one of the three face-up cards. The keys
@@ -17,14 +17,6 @@ are 1 to 4 for the hand, A, S and D for the draft, and ? for the rules.
     stet release          # writes the site to site/dist
 
 It's written in Stet, whose pages are experimental. It has been tried only in Chromium.
-
-## Open questions
-
-- Should a second try that ends exactly as a removed piece did be shelved? "Every match that ends
-  goes there" and "a removed piece never comes back by itself" both apply. It's shelved, under a new
-  number, since someone played it on purpose and it's easy to remove again.
-- Should replacing a second try ask before anyone has played a new card in it? It does, since the
-  match has a person's earlier plays in it.
 
 ## The rules
 
@@ -75,7 +67,8 @@ It's written in Stet, whose pages are experimental. It has been tried only in Ch
 - The record counts each finished match against a computer once, even if its piece was kept from a
   link first, or has been removed. Second tries, links and matches with a friend never count.
 - A second try begins just before a play that a person made, in any piece but a link's. It's a new
-  match, in which the earlier plays count as played, so replacing it asks first.
+  match, in which the earlier plays count as played. So replacing it asks first if it holds any play
+  of a person's, even before a new card is played.
 - Every tab shows the same shelf and record, and a change in one undoes no other piece's. If an open
   piece is removed, its tab returns to the shelf. A browser has no lock on its storage, so two
   pieces that two tabs add within a few milliseconds could share a number. Both are kept.
@@ -83,6 +76,21 @@ It's written in Stet, whose pages are experimental. It has been tried only in Ch
   before a new match replaces it, and tries again then and whenever the shelf changes.
 - A damaged piece is left out. Its number stays used, and its match stays in the record.
 - At 390 by 844, "Turn by turn" shows ten turns or more.
+
+### Hearing a piece in another key
+
+- Wherever a piece plays back, "Lower" and "Higher" move all of it by a half step, up to six either
+  way. Between them is "As played", or the distance. At the limit, that button is disabled.
+- Every note that's heard, live or recorded, is moved by just the distance that's shown. So a press
+  fades out what's ringing in the old key, echo and all.
+- The dial, the chord's name and the caption follow. Each note keeps its turns, and the chord is the
+  one that was scored, with its root moved. While a piece is moved, the caption and the dial's
+  description for screen readers name a note by its pitch alone.
+- If the piece is playing, a press begins the current turn again. Otherwise it's silent, and the
+  position stays.
+- "Save as audio" records the key that's shown when it's pressed.
+- Every piece opens "As played". Moving it changes nothing that's saved, shelved or sent, and
+  nothing in another tab. The scores, the strip of notes and "Turn by turn" stay as played.
 
 ## What's proved
 
