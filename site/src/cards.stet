@@ -3,6 +3,9 @@
 // A place on the dial, counted clockwise from C at the top.
 pub type Pitch = Int where 0 <= it < 12
 
+// How many half steps a piece has been moved up, or down if it's negative. 0 is as played.
+pub type Shift = Int where -6 <= it <= 6
+
 pub table Register | octave: Int {
   low              | 0
   middle           | 1

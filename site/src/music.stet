@@ -1,7 +1,7 @@
 // Turns a match into music. Each turn is one slow bar: the new note is struck, its chord glints
 // above it, and the older notes that still count answer from the lowest up. A bar sounds the same
 // during the match as it does in the playback.
-import ./cards { Card }
+import ./cards { Card, Shift }
 import ./chords { Chord }
 import ./echoes { Echo }
 import ./game { outcome_after }
@@ -77,6 +77,18 @@ pub fn bar(played: [Card], turn: Size) -> List<Tone> {
 
   older = scene.echoes.filter(echo => echo.played_on < turn).sorted_by(echo => echo.card.height())
   tones + List.filled_by(older.size, i => answer(older[i], beat: 2 + i))
+}
+
+// The tones are moved, and not the cards, since a card's height also sets how long it rings.
+pub fn shifted_bar(played: [Card], turn: Size, shift: Shift) -> List<Tone> {
+  spec as_played = bar(played, turn)
+  claim result.size == as_played.size
+  claim every i in 0..result.size {
+    result[i].height - as_played[i].height == shift
+      and Tone { ..result[i], height: as_played[i].height } == as_played[i]
+  }
+
+  bar(played, turn).map(tone => Tone { ..tone, height: tone.height + shift })
 }
 
 // A card that's only being tried is heard softly, over the notes that it would join.

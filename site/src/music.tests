@@ -48,3 +48,15 @@ test "a bar has just the pitches that count on its turn" (played: List<Card>) {
     expect tones.all(tone => tone.start_ms < bar_ms)
   }
 }
+
+test "a bar that's moved keeps its shape and its timing, even past the lowest card or the highest" {
+  played = cards_named("middle G, low C, high E")
+  lower = shifted_bar(played, 2, -6)
+  expect heights(lower, :strike) == [22] and heights(lower, :glint) == [18, 22, 25]
+  expect heights(lower, :answer) == [-6, 13] and heights(lower, :hum) == [13, -6, 22]
+  expect lower.map(tone => (tone.start_ms, tone.length_ms, tone.loudness))
+    == bar(played, 2).map(tone => (tone.start_ms, tone.length_ms, tone.loudness))
+
+  expect shifted_bar([card("low C")], 0, -6).all(tone => tone.hertz().to_fixed(1) == "92.5")
+  expect shifted_bar([card("high B")], 0, 6).all(tone => tone.hertz().to_fixed(1) == "1396.9")
+}
