@@ -24,6 +24,13 @@ pub fn pitch_name(pitch: Pitch) -> Str { pitch_names[pitch] }
 // The pitch that's this many places clockwise round the dial.
 pub fn step_from(pitch: Pitch, steps: Size) -> Pitch { (pitch + steps) % 12 }
 
+// Where a pitch is on the dial once its piece has been moved.
+pub fn shifted(pitch: Pitch, shift: Shift) -> Pitch {
+  claim result - pitch - shift is -12 | 0 | 12
+
+  (pitch + shift).floor_mod(12)
+}
+
 // How many semitones the card is above the lowest one.
 pub fn Card.height(self) -> Int { @register.octave * 12 + @pitch }
 
@@ -45,6 +52,11 @@ pub proof fn lower_notes_ring_at_least_as_long(lower: Card, higher: Card) {
 }
 
 pub fn Card.name(self) -> Text { "{@register.name} {pitch_name(@pitch)}" }
+
+// A note that's been moved may be in no register, so it's named by its pitch alone.
+pub fn Card.shifted_name(self, shift: Shift) -> Text {
+  if shift == 0 { @name() } else { pitch_name(shifted(@pitch, shift)) }
+}
 
 pub fn full_deck() -> List<Card> {
   claim result.size == 36 and every card: Card { result.count(it => it == card) == 1 }

@@ -10,3 +10,4 @@ test "the printed number drops by one at every C and F sharp" {
 }
 
 expect step_from(9, 7) == 4
+expect shifted(11, 1) == 0 and shifted(0, -1) == 11 and shifted(3, -6) == shifted(3, 6)

@@ -1,5 +1,5 @@
 // The chord shapes, and what a new note earns among the pitches that are still ringing.
-import ./cards { Pitch, step_from }
+import ./cards { Pitch, Shift, shifted, step_from }
 
 // A shape's steps are its corners, counted clockwise from its root. It may be turned to any root.
 pub table Shape | title: Str | theory: Str     | points: Int | steps: [Size] {
@@ -94,6 +94,20 @@ pub fn Outcome.points(self) -> Int {
   claim result == (@chord?.shape.points else 0) - 2 * @clashes.size
 
   @gain() - @cost()
+}
+
+// The chord is turned round the dial, and not looked for again, which might break a tie another
+// way.
+pub fn Outcome.shifted_by(self, shift: Shift) -> Outcome {
+  claim result.chord?.shape == @chord?.shape and result.points() == @points()
+  claim result.chord?.root == @chord.map(chord => shifted(chord.root, shift))
+  claim result.clashes == @clashes.map(pitch => shifted(pitch, shift))
+  claim if shift == 0 { result == self }
+
+  Outcome {
+    chord: @chord.map(chord => Chord { ..chord, root: shifted(chord.root, shift) }),
+    clashes: @clashes.map(pitch => shifted(pitch, shift)),
+  }
 }
 
 // Nobody is charged for building a shape that the page shows, since no chord clashes with itself.

@@ -55,3 +55,10 @@ test "turning the whole dial doesn't change a note's points" (
   turned = outcome_of(step_from(new, steps), ringing.map(it => step_from(it, steps)))
   expect turned.points() == outcome_of(new, ringing).points()
 }
+
+test "a chord that's moved keeps its root, even if another corner is now the lowest" {
+  moved = outcome_of(pitch("C"), [pitch("E"), pitch("A♭"), pitch("B"), pitch("C♯")]).shifted_by(-1)
+  expect moved.clashes == [pitch("B♭"), pitch("C")]
+  expect outcome_of(pitch("C"), [pitch("E"), pitch("A♭")]).shifted_by(-1).chord
+    == Chord { shape: :dreaming, root: pitch("B") }
+}

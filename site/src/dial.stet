@@ -17,7 +17,7 @@ pub view Dial(scene: Scene, in_reach: [Chord] = []) {
     class="dial seat-{seat_on(scene.turn).name}"
     viewBox="-300 -300 600 600"
     role="img"
-    aria-label={describe_dial(scene.echoes)}
+    aria-label={describe_dial(scene.echoes, scene.shift)}
   >
     <Tank/>
     <radialGradient id="shade">
@@ -26,7 +26,7 @@ pub view Dial(scene: Scene, in_reach: [Chord] = []) {
     </radialGradient>
     <circle class="track" r={place_radius}/>
     <g clip-path="url(#surface)">
-      for echo in scene.echoes { <Ripples echo={echo}/> }
+      for echo in scene.echoes { <Ripples echo={echo} place={scene.place_of(echo)}/> }
     </g>
     if scene.splash is some(splash) {
       <Figure key={"{scene.turn} {splash.pitch} {splash.is_preview}"} splash={splash}/>
@@ -41,10 +41,10 @@ pub view Dial(scene: Scene, in_reach: [Chord] = []) {
 }
 
 // A low note's ripples are slower than a high one's.
-view Ripples(echo: Echo) {
+view Ripples(echo: Echo, place: Pitch) {
   <g
     class="ripples seat-{seat_on(echo.played_on).name}"
-    transform={point_at(F64(echo.card.pitch), place_radius).translation()}
+    transform={point_at(F64(place), place_radius).translation()}
     style.animation-duration="{echo.card.turns() + 1}s"
   >
     <circle class="plunge" r="420"/>

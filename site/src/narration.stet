@@ -1,5 +1,5 @@
 // The sentences that tell people what just happened, and what to do next.
-import ./cards { Card, pitch_name }
+import ./cards { Card, Shift, pitch_name }
 import ./chords { Outcome }
 import ./contest { Contest }
 import ./game { Game, Seat, outcome_after, seat_on }
@@ -18,9 +18,10 @@ pub fn describe(outcome: Outcome) -> Text {
   if parts.is_empty() { "no chord" } else { parts.join(", ") }
 }
 
-pub fn news_of(contest: Contest, turn: Size) -> Text {
+pub fn news_of(contest: Contest, turn: Size, shift: Shift = 0) -> Text {
   name = contest.setup.name(seat_on(turn))
-  "{name} played {contest.game.played[turn].name()}: {describe(contest.game.outcomes[turn])}."
+  note = contest.game.played[turn].shifted_name(shift)
+  "{name} played {note}: {describe(contest.game.outcomes[turn].shifted_by(shift))}."
 }
 
 pub fn latest_news(contest: Contest) -> Text {
@@ -86,9 +87,10 @@ pub fn best_turn(game: Game) -> Size {
 }
 
 // What the dial shows at this position in the playback.
-pub fn caption(contest: Contest, position: Size?) -> Text {
+pub fn caption(contest: Contest, position: Size?, shift: Shift) -> Text {
   best = best_turn(contest.game)
-  turn = position else return "The best turn was number {best + 1}. {news_of(contest, best)}"
+  turn = position
+    else return "The best turn was number {best + 1}. {news_of(contest, best, shift: shift)}"
   if turn >= contest.game.played.size { return "The last notes fade." }
-  "Turn {turn + 1}. {news_of(contest, turn)}"
+  "Turn {turn + 1}. {news_of(contest, turn, shift: shift)}"
 }

@@ -113,14 +113,22 @@ pub fn scores(tab: BrowserTab) -> List<Text> {
 // The lit pitches, clockwise from C, each followed by the numbers on its counters.
 pub fn read_dial(tab: BrowserTab) -> List<Text> { tab.texts(css(".place.lit, .counter")) }
 
-// What `read_dial` should give on this turn.
-pub fn dial_on(played: [Card], turn: Int) -> List<Text> {
+// What's shown between "Lower" and "Higher".
+pub fn read_key(tab: BrowserTab) -> Text { tab.texts(css(".key output")).join(" ") }
+
+// Presses "Higher" this many times, or "Lower" if it's negative.
+pub fn move_piece(tab: BrowserTab, steps: Int) {
+  for _ in 0..steps.abs() { tab.click(if steps > 0 { "Higher" } else { "Lower" }) }
+}
+
+// What `read_dial` should give on this turn, in a piece that's been moved by `shift`.
+pub fn dial_on(played: [Card], turn: Int, shift: Int = 0) -> List<Text> {
   var texts = List<Text>()
   for pitch in 0..12 {
     var counters = List<Text>()
     for start, card in played {
       left = start + printed_turns(card) - turn
-      if card.pitch == pitch and start <= turn and left > 0 { counters.push("{left}") }
+      if (card.pitch + shift + 12) % 12 == pitch and start <= turn and left > 0 { counters.push("{left}") }
     }
 
     if not counters.is_empty() { texts.push(pitch_name(pitch)) }

@@ -32,6 +32,9 @@ dd { margin: 0 }
 .transport { display: flex; align-items: center; gap: 1rem }
 .transport button { flex: none; min-width: 10rem; min-height: 2.75rem }
 .transport input { flex: 1; min-width: 0 }
+.key { display: grid; grid-template-columns: 1fr 6.5rem 1fr; align-items: center; margin-top: 0.6rem }
+.key button { min-height: 2.5rem }
+.key output { font: 1.15rem var(--font-heading); font-variant-numeric: lining-nums; text-align: center }
 .caption {
   min-height: 2.8em;
   margin: 0.7rem 0 0.6rem;

@@ -1,6 +1,7 @@
 // The end of a match: who won, and the whole of it played back as music.
 import icons { Icon }
 
+import ./cards { Shift }
 import ./contest { Contest }
 import ./dial { Dial }
 import ./game { Seat }
@@ -12,7 +13,7 @@ import ./scene { scene_on }
 import ./sharing { LinkButton }
 import ./speaker { Speaker }
 import ./turn_table { TurnsButton }
-import ./words { with_minus }
+import ./words { signed, with_minus }
 
 // Only a shelved piece has a title. The children are the buttons for what to do next.
 pub view Recital(
@@ -23,7 +24,8 @@ pub view Recital(
   title: Str = "",
 ) {
   var is_playing = starts_playing
-  var seek_count = 0
+  var restart_count = 0
+  var shift: Shift = 0
 
   // Before the piece begins and after it ends, there's no position, and the dial has its best turn.
   var position: Size? = none
@@ -32,11 +34,11 @@ pub view Recital(
 
   task perform {
     run while @is_playing
-    restart on @seek_count
+    restart on @restart_count
 
     for next in (@position else 0)..@bar_count {
       @position = next
-      speaker.sound(music.bar(contest.game.played, next))
+      speaker.sound(music.shifted_bar(contest.game.played, next, @shift))
       await sleep(Duration.from_ms(music.bar_ms))
     }
 
@@ -47,7 +49,7 @@ pub view Recital(
   fn seek(wanted: Size) {
     Speaker.hush()
     @position = min(wanted, @bar_count - 1)
-    @seek_count += 1
+    @restart_count += 1
   }
 
   fn play_or_pause() {
@@ -55,9 +57,16 @@ pub view Recital(
     @is_playing = not @is_playing
   }
 
+  // The room's echo is in the old key, so that has to go too.
+  fn shift_to(wanted: Shift) {
+    Speaker.silence()
+    @shift = wanted
+    @restart_count += 1
+  }
+
   <div class="recital">
     <Result contest={contest} title={title}/>
-    <div class="tank"><Dial scene={scene_on(contest.game.played, @bar)}/></div>
+    <div class="tank"><Dial scene={scene_on(contest.game.played, @bar, shift: @shift)}/></div>
     <section class="player" aria-label="Playback">
       <div class="transport">
         <button class="primary" autofocus on.click={play_or_pause()}>
@@ -79,7 +88,8 @@ pub view Recital(
           on.input={seek(value)}
         />
       </div>
-      <p class="caption">{narration.caption(contest, @position)}</p>
+      <KeyButtons shift={@shift} on.change={shift_to(value)}/>
+      <p class="caption">{narration.caption(contest, @position, @shift)}</p>
     </section>
     <div class="next">
       children()
@@ -88,6 +98,23 @@ pub view Recital(
       <SaveButton played={contest.game.played}/>
     </div>
     <div class="strip"><Roll game={contest.game} now={@bar} on.seek={seek(value)}/></div>
+  </div>
+}
+
+view KeyButtons(shift: Shift, on.change: Shift) {
+  live lower = Shift.of(shift - 1)
+  live higher = Shift.of(shift + 1)
+
+  <div class="key" role="group" aria-label="Key">
+    <button disabled={@lower is none} on.click={on.change(@lower else return)}>
+      <Icon name={icons.arrow_down}/>"Lower"
+    </button>
+    <output>
+      if shift == 0 { "As played" } else { {signed(shift)} }
+    </output>
+    <button disabled={@higher is none} on.click={on.change(@higher else return)}>
+      <Icon name={icons.arrow_up}/>"Higher"
+    </button>
   </div>
 }
 

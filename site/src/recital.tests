@@ -4,8 +4,8 @@ import ./game { Game }
 import ./notation
 import ./opponent { Opponent }
 import ./page_helpers {
-  Listener, all_but_the_last_turn, dial_on, finished, heard, open_match, play, read_dial,
-  saved_match, scores,
+  Listener, all_but_the_last_turn, dial_on, finished, heard, move_piece, open_match, play,
+  read_dial, read_key, saved_match, scores,
 }
 import ./speaker { Speaker }
 
@@ -137,4 +137,110 @@ test "a whole match can be played against each opponent" {
   tab.click("Play again")
   next = saved_match(tab)
   expect next.setup.opponent == picked and next.setup.seed != ended.setup.seed
+}
+
+fn read_chord(tab: BrowserTab) -> List<Text> { tab.texts(css(".dial .caption text")) }
+
+fn struck_hertz() -> List<Text> {
+  Speaker.play.calls
+    .flat_map(call => call.args.tones.filter(tone => tone.voice == :strike))
+    .map(tone => tone.hertz().to_fixed(1))
+}
+
+test "moving a piece at rest is silent, and the dial, the chord and the caption follow" {
+  tab = open_match("echo-first-{finished}")
+  expect read_key(tab) == "As played"
+  tab.click("Higher")
+  wait(5s)
+  expect read_key(tab) == "+1"
+    and Speaker.play.calls.is_empty()
+    and tab.is_visible("Hear the piece")
+  expect read_dial(tab) == ["D", "5", "F", "1", "G", "2", "A", "3", "B♭", "1"]
+  expect read_chord(tab) == ["Velvet +7", "G minor seventh"]
+  expect tab.is_visible("The best turn was number 10. Echo played G: Velvet +7.")
+  expect tab.attribute(css(".dial"), "aria-label")
+    == "The dial. Ringing: B♭ for 1 turn, F for 1 turn, D for 5 turns, A for 3 turns, G for 2 turns."
+
+  // The chord's corners, the mark on the new note and its ripples have all moved to G.
+  expect tab.attribute(css(".chord"), "points") == "-89,154 -154,-89 154,-89 89,154"
+  expect tab.texts(css(".place.newest")) == ["G"]
+  expect tab.attribute(css(".ripples:last-of-type"), "transform") == "translate(-89,154)"
+
+  tab.click("Lower")
+  expect read_key(tab) == "As played" and read_chord(tab) == ["Velvet +7", "F♯ minor seventh"]
+  expect tab.is_visible("The best turn was number 10. Echo played high F♯: Velvet +7.")
+}
+
+test "a piece is heard from its start in the key that's shown" {
+  tab = open_match("echo-first-{finished}")
+  move_piece(tab, 2)
+  tab.click("Hear the piece")
+  wait(3s)
+  expect struck_hertz() == ["146.8", "587.3"] and read_dial(tab) == ["D", "6", "3"]
+}
+
+test "a clash is moved too, and a press leaves a paused piece where it was" {
+  tab = open_match("echo-first-{finished}")
+  tab.click("Lower")
+  tab.type("Position", "8")
+  expect read_key(tab) == "−1" and read_chord(tab)[1] == "C major"
+  expect read_dial(tab) == ["C", "6", "D", "1", "E♭", "2", "E", "1", "G", "4", "A♭", "2"]
+  expect tab.is_visible("Turn 9. You played G: Bright +4, clash with A♭ −2.")
+  expect tab.attribute(css(".cost"), "transform") == "translate(-147,147)"
+
+  tab.click("Lower")
+  wait(5s)
+  expect tab.is_visible("Turn 9. You played F♯: Bright +4, clash with G −2.")
+  expect tab.is_visible("Resume") and Speaker.play.calls.is_empty()
+}
+
+test "a press while the piece plays begins the turn again in the new key, with the sound on or off" {
+  tab = open_match("echo-first-{finished}")
+  is_muted = each(false, true)
+  if is_muted { tab.click("Sound") }
+  tab.click("Hear the piece")
+  wait(14 * 2400ms + 2s)
+  (struck, silenced) = (struck_hertz().size, Speaker.silence.calls.size)
+  tab.click("Higher")
+  expect Speaker.silence.calls.size == silenced + 1
+
+  // The turn has a whole bar again.
+  wait(2300ms)
+  expect read_dial(tab) == ["E", "5", "A", "5", "B", "4"] and read_chord(tab)[1] == "E suspended"
+  wait(200ms)
+  expect tab.value("Position") == "15"
+  if is_muted {
+    expect Speaker.play.calls.is_empty()
+  } else {
+    expect struck == 15 and struck_hertz()[struck..] == ["329.6", "277.2"]
+  }
+}
+
+test "a piece moves six half steps either way, and no further" {
+  tab = open_match("echo-first-{finished}")
+  (steps, shown, onward, back) = each((6, "+6", "Higher", "Lower"), (-6, "−6", "Lower", "Higher"))
+  move_piece(tab, steps)
+  expect read_key(tab) == shown and tab.is_disabled(onward) and not tab.is_disabled(back)
+  expect tab.is_visible("The best turn was number 10. Echo played C: Velvet +7.")
+  tab.click(back)
+  expect not tab.is_disabled(onward)
+}
+
+test "in every key, each bar has the dial of a plain model, and every tone is moved by that much" {
+  set_time_limit(180s)
+  played = notation.read("echo-first-{finished}")?.game.played else panic("it wasn't read")
+  tab = open_match("echo-first-{finished}")
+  shift = each(-6..7)
+  move_piece(tab, shift)
+  tab.click("Hear the piece")
+  wait(100ms)
+  for bar in 0..26 {
+    expect read_dial(tab) == dial_on(played, bar, shift: shift)
+    expect Speaker.play.calls[bar].args.tones
+      == music.bar(played, bar).map(tone => music.Tone { ..tone, height: tone.height + shift })
+    wait(2400ms)
+  }
+
+  // The key outlasts the end of the piece.
+  expect tab.is_visible("Hear the piece") and read_dial(tab) == dial_on(played, 9, shift: shift)
 }
