@@ -95,7 +95,7 @@ pub view Recital(
       children()
       <TurnsButton contest={contest} is_link={is_link}/>
       <LinkButton contest={contest}/>
-      <SaveButton played={contest.game.played}/>
+      <SaveButton played={contest.game.played} shift={@shift}/>
     </div>
     <div class="strip"><Roll game={contest.game} now={@bar} on.seek={seek(value)}/></div>
   </div>

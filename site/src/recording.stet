@@ -3,7 +3,7 @@ import browser
 import icons { Icon }
 import widgets/toasts
 
-import ./cards { Card }
+import ./cards { Card, Shift }
 import ./music { Tone }
 import ./synth
 import ./wav
@@ -13,17 +13,17 @@ const bar_and_echo_ms = 8000
 
 var percent_done = 0
 
-pub view SaveButton(played: List<Card>) {
-  <button aria-busy={save.running} on.click={save(played)}>
+pub view SaveButton(played: List<Card>, shift: Shift) {
+  <button aria-busy={save.running} on.click={save(played, shift)}>
     <Icon name={icons.download}/>
     if save.running { "Recording, {@percent_done}%" } else { "Save as audio" }
   </button>
 }
 
-action save(played: List<Card>) {
+action save(played: List<Card>, shift: Shift) {
   skip if running
 
-  sound = await render(played) catch _ {
+  sound = await render(played, shift) catch _ {
     toasts.show("This browser couldn’t record the piece.", kind: :error)
     return
   }
@@ -34,9 +34,12 @@ action save(played: List<Card>) {
 
 // A browser works on every tone of a recording from its very start, so a whole piece at once is
 // slow. This records each bar by itself, and then lays them over each other.
-pub fn render(played: List<Card>) -> AudioBuffer {
-  // Each bar of the piece is recorded, once and in order.
-  claim before render_bar(tones, _) { tones == music.bar(played, render_bar.calls.size) }
+pub fn render(played: List<Card>, shift: Shift) -> AudioBuffer {
+  // Each bar of the piece is recorded, once, in order and in the one key.
+  claim before render_bar(tones, _) {
+    tones == music.shifted_bar(played, render_bar.calls.size, shift)
+  }
+
   claim if succeeds { render_bar.calls.size == music.bar_count(played) }
 
   bar_count = music.bar_count(played)
@@ -46,7 +49,7 @@ pub fn render(played: List<Card>) -> AudioBuffer {
   for turn in 0..bar_count {
     @percent_done = 100 * turn / bar_count
     source = mix.create_buffer_source()
-    source.buffer = await render_bar(music.bar(played, turn), impulse)
+    source.buffer = await render_bar(music.shifted_bar(played, turn, shift), impulse)
     source.connect(limiter)
     source.start(F64(turn * music.bar_ms) / 1000.0)
   }

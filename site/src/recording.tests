@@ -2,7 +2,7 @@ import math { tau }
 import test_tabs { becomes_true }
 
 import ./cards { pitch_name }
-import ./page_helpers { finished, open_match }
+import ./page_helpers { finished, move_piece, open_match }
 
 type Ear = left | right
 
@@ -92,4 +92,19 @@ test "the saved audio has the match's notes at their times, and doesn't clip" wi
     expect samples_at(file, ear, 63_100, 400).any(sample => sample.abs() > 0.001)
     expect peak_percent(samples_at(file, ear, 67_000, 1000)) == 0
   }
+}
+
+// A step here waits for the recording, so site/test/moved_piece.py presses "Lower" during one.
+test "the saved audio is in the key that's shown" with test_tabs {
+  set_time_limit(300s)
+  tab = open_match("echo-first-{finished}")
+  move_piece(tab, 2)
+  tab.click("Save as audio")
+  expect becomes_true(10m, () => not tab.downloads().is_empty())
+
+  file = tab.downloads()[0].body
+  expect file.size == 44 + 4 * 32 * 68_000
+  expect List.filled_by(24, bar => loudest_card(file, bar * 2400))
+    == [2, 26, 7, 23, 11, 18, 29, 3, 22, 32, 34, 31, 12, 10, 17, 14, 5, 33, 8, 24, 13, 20, 25, 28]
+  expect answers_in(file, bar: 25, count: 3) == ["C♯", "C♯", "E"]
 }
