@@ -1,6 +1,8 @@
+import json
 import test_tabs { BrowserTab, css, open_tab, wait }
 
 import ./game { Game }
+import ./helpers { plain_match }
 import ./notation
 import ./opponent { Opponent }
 import ./page_helpers {
@@ -243,4 +245,76 @@ test "in every key, each bar has the dial of a plain model, and every tone is mo
 
   // The key outlasts the end of the piece.
   expect tab.is_visible("Hear the piece") and read_dial(tab) == dial_on(played, 9, shift: shift)
+}
+
+// Everything on the screen or in the browser that moving a piece has to leave alone.
+fn read_the_rest(tab: BrowserTab) -> List<Text> {
+  tab.click("Copy a link")
+  tab.click("Turn by turn")
+  turns = tab.texts(css("tbody tr"))
+  tab.click("Close")
+  notes = List.filled_by(
+    24,
+    i => tab.attribute(css(".note:nth-of-type({i + 1})"), "style") else panic("a note has a place"),
+  )
+  stored = tab.stored_keys(:local).map(key => "{key} {tab.stored(:local, key) else ""}")
+
+  // Each browser of a test has a host of its own.
+  (_, some(link)) = (tab.copied() else "").cut('#') else panic("the link has no fragment")
+  ["{link}", tab.address()]
+    + turns
+    + notes
+    + stored
+    + tab.stored_keys(:session)
+    + tab.texts(css(".result, .earned"))
+}
+
+test "moving a piece changes no score, strip, turn, link or save" {
+  tab = open_match("echo-first-{finished}")
+  before = read_the_rest(tab)
+  move_piece(tab, each(1, -6))
+  expect read_the_rest(tab) == before
+}
+
+test "a link that's kept while it's moved is shelved as played" {
+  (moved, plain) = (
+    open_tab("/#piece-echo-first-{finished}"),
+    open_tab("/#piece-echo-first-{finished}", browser: "phone"),
+  )
+  moved.click("Higher")
+  for tab in [moved, plain] { tab.click("Keep this piece") }
+
+  expect read_key(moved) == "+1" and moved.stored_keys(:local).size == 1
+  expect read_the_rest(moved) == read_the_rest(plain)
+}
+
+test "each tab has its own key, and a piece opens as played every time" {
+  tab = open_match("echo-first-{finished}")
+  tab.click("Higher")
+  other = open_tab("/")
+  expect read_key(other) == "As played"
+  move_piece(other, -2)
+  expect read_key(tab) == "+1" and read_key(other) == "−2"
+
+  tab.reload()
+  expect read_key(tab) == "As played"
+  for way_in in ["My pieces", "Back to my pieces"] {
+    for label in ["Higher", way_in, "Piece 1"] { tab.click(label) }
+
+    expect read_key(tab) == "As played"
+  }
+
+  for players in ["echo-first", "drip-second"] {
+    tab.click("Higher")
+    tab.visit("/#piece-{players}-{finished}")
+    expect read_key(tab) == "As played"
+  }
+}
+
+test "a piece that takes this one's place from another tab opens as played" {
+  tab = open_match("echo-first-{finished}")
+  tab.click("Higher")
+  next = plain_match("echo-first", each(10, 11))
+  tab.store(:local, "match", json.quote(notation.write(next)))
+  expect read_key(tab) == "As played" and not tab.is_visible("Echo wins by 14")
 }

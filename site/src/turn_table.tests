@@ -1,8 +1,8 @@
 import test_tabs { BrowserTab, css, open_tab, wait }
 
 import ./page_helpers {
-  Listener, face, finished, open_match, read_dial, saved_match, scores, take_turn, try_from,
-  turns_to_try,
+  Listener, face, finished, heard, open_match, play, read_dial, saved_match, scores, take_turn,
+  try_from, turns_to_try,
 }
 import ./speaker { Speaker }
 
@@ -78,6 +78,17 @@ fn hand(tab: BrowserTab) -> List<Text> {
   pitches = tab.texts(css("#hand-first .face svg"))
   registers = tab.texts(css("#hand-first .register"))
   List.filled_by(pitches.size, slot => "{registers[slot]} {pitches[slot]}")
+}
+
+test "the table and a second try are as played, when the piece has been moved" {
+  tab = open_match("echo-first-{finished}")
+  for label in ["My pieces", "Piece 1", "Higher", "Turn by turn"] { tab.click(label) }
+
+  expect tab.has_text(css("tbody tr:nth-of-type(10)"), "high F♯")
+  try_from(tab, 1)
+  expect hand(tab) == ["low F", "low C", "low B", "middle A♭"]
+  play(tab, "low F")
+  expect heard(:strike) == [5] and read_dial(tab) == ["F", "7"]
 }
 
 test "a second try's link is an ordinary one, and the match after it is too" {
