@@ -95,7 +95,12 @@ view OwnMatch(contest: Contest) {
       </p>
     }
     if contest.game.phase() == :over {
-      <Recital key={contest} contest={contest} starts_playing={session.has_just_ended} is_link={false}>
+      <Recital
+        key={contest}
+        contest={contest}
+        starts_playing={session.has_just_ended}
+        is_link={false}
+      >
         <button on.click={session.start(contest.setup.opponent)}>
           <Icon name={icons.repeat}/>"Play again"
         </button>

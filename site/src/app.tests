@@ -3,7 +3,7 @@ import test_tabs { BoundingBox, BrowserTab, css, open_blank_tab, wait }
 
 import ./page_helpers {
   Listener, between_friends, end_with, face, finished, on_turn_13, on_turn_24, open_match, play,
-  read_dial, scores, take_turn,
+  read_dial, read_key, scores, tab_to, take_turn,
 }
 import ./speaker { Speaker }
 
@@ -139,4 +139,54 @@ test "a sideways phone shows the whole table at every step of a match" {
       tab.press("{1 + rng.below(4)}")
     }
   }
+}
+
+// Moves the match's link up a half step, and then Piece 1. `choose` presses a control.
+fn move_a_link_and_a_piece(tab: BrowserTab, choose: fn(Str)) {
+  tab.visit("/#piece-echo-first-{finished}")
+  for way_in in [List<Text>(), ["Make your own", "My pieces", "Piece 1"]] {
+    for target in way_in { choose(target) }
+
+    for target in ["Lower", "Higher", "Higher"] { choose(target) }
+
+    expect read_key(tab) == "+1" and not tab.overflows_horizontally(css("html"))
+    expect read_dial(tab) == ["D", "5", "F", "1", "G", "2", "A", "3", "B♭", "1"]
+  }
+}
+
+test "a link and a shelved piece can be moved by keys" {
+  set_time_limit(120s)
+  tab = open_match("echo-first-{finished}")
+  tab.resize(1280, 720)
+  key = each("enter", "space")
+  move_a_link_and_a_piece(tab, target => {
+    tab_to(tab, target)
+    tab.press(key)
+  })
+
+  // Presses past the limit do nothing, and the way back is still one step away.
+  for _ in 0..7 { tab.press(key) }
+
+  expect read_key(tab) == "+6" and tab.is_visible("Hear the piece")
+  tab.press("shift+tab")
+  expect tab.is_focused("Lower")
+  for _ in 0..14 { tab.press(key) }
+
+  tab.press("tab")
+  expect read_key(tab) == "−6" and tab.is_focused("Higher")
+  expect tab.bounding_box(css("html")).height <= 720.0
+}
+
+test "a link and a shelved piece can be moved by touch, on a phone held either way" {
+  set_time_limit(120s)
+  (width, height) = each((390, 844), (667, 375), (844, 390))
+  tab = open_on_phone("echo-first-{finished}", width, height)
+  move_a_link_and_a_piece(tab, target => tab.tap(target))
+
+  // The whole dial is on the screen with the buttons, which stay put under a finger.
+  screen = BoundingBox { x: 0.0, y: 0.0, width: F64(width), height: F64(height) }
+  parts = tab.bounding_boxes(css(".dial, .key button"))
+  expect parts.all(part => is_inside(part, screen))
+  tab.tap("Lower")
+  expect read_key(tab) == "As played" and tab.bounding_boxes(css(".dial, .key button")) == parts
 }

@@ -3,8 +3,8 @@ import test_tabs { BrowserTab, css, open_blank_tab, open_tab, role, wait }
 import ./helpers { plain_match }
 import ./page_helpers {
   Listener, end_with, finished, first_piece, heard, on_turn_13, on_turn_24, open_match,
-  open_with_first_piece, questions, read_shelf, remove_piece, rename_piece, saved_text, try_from,
-  turns_to_try,
+  open_with_first_piece, questions, read_shelf, remove_piece, rename_piece, saved_text, tab_to,
+  try_from, turns_to_try,
 }
 import ./shelf { Entry }
 import ./shelf_text
@@ -226,15 +226,6 @@ fn blank_tab_with_pieces(count: Int) -> BrowserTab {
 }
 
 fn titles(tab: BrowserTab) -> List<Text> { tab.texts(css(".shelf h2")) }
-
-fn tab_to(tab: BrowserTab, target: Str) {
-  for _ in 0..80 {
-    if tab.is_focused(target) { return }
-    tab.press("tab")
-  }
-
-  expect tab.is_focused(target)
-}
 
 // Opens, renames and removes the oldest of 500 pieces. `choose` presses a control.
 fn mend_the_oldest(tab: BrowserTab, choose: fn(Str)) {

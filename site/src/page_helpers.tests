@@ -39,6 +39,15 @@ pub fn saved_match(tab: BrowserTab) -> Contest {
 
 pub fn saved_text(tab: BrowserTab) -> Text { notation.write(saved_match(tab)) }
 
+pub fn tab_to(tab: BrowserTab, target: Str) {
+  for _ in 0..80 {
+    if tab.is_focused(target) { return }
+    tab.press("tab")
+  }
+
+  expect tab.is_focused(target)
+}
+
 pub fn questions(tab: BrowserTab) -> List<Text> { tab.texts(css("dialog.confirm h2")) }
 
 // Presses a turn's "Try again from here", once "Turn by turn" is open.
@@ -118,7 +127,9 @@ pub fn read_key(tab: BrowserTab) -> Text { tab.texts(css(".key output")).join(" 
 
 // Presses "Higher" this many times, or "Lower" if it's negative.
 pub fn move_piece(tab: BrowserTab, steps: Int) {
-  for _ in 0..steps.abs() { tab.click(if steps > 0 { "Higher" } else { "Lower" }) }
+  for _ in 0..steps.abs() {
+    tab.click(if steps > 0 { "Higher" } else { "Lower" })
+  }
 }
 
 // What `read_dial` should give on this turn, in a piece that's been moved by `shift`.
@@ -128,7 +139,9 @@ pub fn dial_on(played: [Card], turn: Int, shift: Int = 0) -> List<Text> {
     var counters = List<Text>()
     for start, card in played {
       left = start + printed_turns(card) - turn
-      if (card.pitch + shift + 12) % 12 == pitch and start <= turn and left > 0 { counters.push("{left}") }
+      if (card.pitch + shift + 12) % 12 == pitch and start <= turn and left > 0 {
+        counters.push("{left}")
+      }
     }
 
     if not counters.is_empty() { texts.push(pitch_name(pitch)) }

@@ -32,9 +32,18 @@ dd { margin: 0 }
 .transport { display: flex; align-items: center; gap: 1rem }
 .transport button { flex: none; min-width: 10rem; min-height: 2.75rem }
 .transport input { flex: 1; min-width: 0 }
-.key { display: grid; grid-template-columns: 1fr 6.5rem 1fr; align-items: center; margin-top: 0.6rem }
-.key button { min-height: 2.5rem }
-.key output { font: 1.15rem var(--font-heading); font-variant-numeric: lining-nums; text-align: center }
+.key {
+  display: grid;
+  grid-template-columns: 1fr 6.5rem 1fr;
+  align-items: center;
+  margin-top: 0.6rem;
+}
+.key button { min-height: 2.5rem; scroll-margin: 0.5rem; touch-action: manipulation }
+.key output {
+  font: 1.15rem var(--font-heading);
+  font-variant-numeric: lining-nums;
+  text-align: center;
+}
 .caption {
   min-height: 2.8em;
   margin: 0.7rem 0 0.6rem;
@@ -59,4 +68,9 @@ dd { margin: 0 }
   .score { font-size: 2rem }
   .player, .strip { margin-top: 0 }
   .caption { margin-bottom: 0 }
+}
+
+/* If the dial were centered beside the buttons, a sideways phone would cut it off. */
+@media (orientation: landscape) and (max-width: 1000px) and (max-height: 480px) {
+  .tank { align-self: start }
 }

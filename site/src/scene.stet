@@ -63,14 +63,20 @@ pub fn Scene.echoes_at(self, pitch: Pitch) -> List<Echo> {
 
 // The dial has a note at a place just when it counts and that's its pitch, moved by the shift.
 // It never has a note twice.
-pub proof fn each_place_has_its_counting_notes(played: [Card], turn: Size, shift: Shift, pitch: Pitch) {
+pub proof fn each_place_has_its_counting_notes(
+  played: [Card],
+  turn: Size,
+  shift: Shift,
+  pitch: Pitch,
+) {
   claim every start in 0..played.size {
     scene_on(played, turn, shift: shift).echoes_at(pitch).count(echo => echo.played_on == start)
-      == if (played[start].pitch + shift + 12) % 12 == pitch and start <= turn < start + played[start].turns() {
-        1
-      } else {
-        0
-      }
+      == if (played[start].pitch + shift + 12) % 12 == pitch
+          and start <= turn < start + played[start].turns() {
+            1
+          } else {
+            0
+          }
   }
 }
 
@@ -78,6 +84,7 @@ pub proof fn each_place_has_its_counting_notes(played: [Card], turn: Size, shift
 pub proof fn the_dial_shows_what_was_scored(game: Game, turn: Size, shift: Shift) {
   claim if turn < game.played.size {
     scene_on(game.played, turn).splash?.outcome == game.outcomes[turn]
-      and scene_on(game.played, turn, shift: shift).splash?.outcome == game.outcomes[turn].shifted_by(shift)
+      and scene_on(game.played, turn, shift: shift).splash?.outcome
+        == game.outcomes[turn].shifted_by(shift)
   }
 }

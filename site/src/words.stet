@@ -19,6 +19,8 @@ pub fn chord_name(chord: Chord) -> Text { "{pitch_name(chord.root)} {chord.shape
 // The dial, for someone who can't see it.
 pub fn describe_dial(echoes: [Echo], shift: Shift) -> Text {
   if echoes.is_empty() { return "The dial. Nothing is ringing." }
-  notes = echoes.map(echo => "{echo.card.shifted_name(shift)} for {echo.turns_left.with_noun("turn", "turns")}")
+  notes = echoes.map(
+    echo => "{echo.card.shifted_name(shift)} for {echo.turns_left.with_noun("turn", "turns")}"
+  )
   "The dial. Ringing: {notes.join(", ")}."
 }
