@@ -99,8 +99,9 @@ Each of these holds for every call that returns, and says where its proof stops.
 - **Notes.** A card has the number of turns that the rules give it, and counts on exactly that many.
   A lower note never has fewer than a higher one.
 - **The dial.** Each place's list has every note of that pitch that counts, once, and no other. The
-  chord that the dial is given for a turn is the one that was scored. That a screen asks for the
-  right turn, and draws it, is only tested.
+  chord that the dial is given for a turn is the one that was scored. In a piece that's been moved,
+  the notes, the chord's root and the clashes are all just that many places on, and the turns and
+  points are the same. That a screen asks for the right turn and key, and draws it, is only tested.
 - **Chords.** The chord that scores has the new note in it, its other notes all count, and no such
   chord is worth more. The clashes are exactly the neighboring pitches that count, each once. That
   each shape is the chord that its name says, with the points listed above, is only tested.
@@ -152,6 +153,12 @@ Each of these holds for every call that returns, and says where its proof stops.
   each note of the chord that scored, and has no pitch that doesn't count. A hum fills its bar and
   at most a quarter of the next, and a strike is no longer than its note's turns. The piece has bars
   until its last note has faded, and no more. That the playback goes through them is only tested.
+- **Another key.** The distance is never more than six. A moved bar has the same tones, each moved
+  by just that distance and otherwise unchanged, and has no pitch that isn't lit on the moved dial.
+  Every bar of a recording is moved by the one distance that it began with. The function that
+  changes the key uses no storage, and asks for silence once. These last two sentences rest on
+  Stet's experimental model of a page. That the playback and "Save as audio" are given the distance
+  that's shown, and that links, the shelf and second tries stay as played, are only tested.
 - **Sound.** No screen can send a tone to the synthesizer while the sound is off, except to record
   it. While it's on, and once a press has woken the instrument, each tone that's sent gets there. A
   recording renders each bar once, in order. These rest on Stet's experimental model of a page, and
@@ -176,6 +183,12 @@ Each of these holds for every call that returns, and says where its proof stops.
 - That script and site/test/sound_switch.py turn the sound off by the button, by the key and from
   another tab, over cards, a piece and their echoes. The peak is under 0.001 from half a second on,
   there's no click, nothing comes back with the sound, and a new note has its full echo.
+- In all thirteen keys, each bar of a playback has the dial of a model, and tones that are moved by
+  that much. A recording at +2 has all 24 notes. site/test/moved_piece.py hears the built page begin
+  a turn again in a new key, with the old key and its echo gone within half a second. It also
+  presses "Lower" during a recording, which keeps its key.
+- Moving a piece changes no score, strip, turn, link or stored value, and no other tab. Each way of
+  opening a piece shows "As played". The buttons work by keys, and by touch at three phone sizes.
 - In generated runs of two tabs, no person's move is lost except by giving up the match that was
   asked about.
 - In generated runs of two tabs that end matches, try again, keep links, rename, remove, reload and

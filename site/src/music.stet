@@ -91,6 +91,14 @@ pub fn shifted_bar(played: [Card], turn: Size, shift: Shift) -> List<Tone> {
   bar(played, turn).map(tone => Tone { ..tone, height: tone.height + shift })
 }
 
+// In any key, someone who sings what the dial shows is in tune with all that they hear.
+pub proof fn what_is_heard_is_on_the_dial(played: [Card], turn: Size, shift: Shift) {
+  spec scene = scene_on(played, turn, shift: shift)
+  claim every tone in shifted_bar(played, turn, shift) {
+    any echo in scene.echoes { scene.place_of(echo) == tone.height.floor_mod(12) }
+  }
+}
+
 // A card that's only being tried is heard softly, over the notes that it would join.
 pub fn audition(played: [Card], card: Card) -> List<Tone> {
   tried = Tone {

@@ -59,6 +59,9 @@ pub view Recital(
 
   // The room's echo is in the old key, so that has to go too.
   fn shift_to(wanted: Shift) {
+    claim never uses Storage
+    claim Speaker.silence.calls.size == 1 and Speaker.play never called
+
     Speaker.silence()
     @shift = wanted
     @restart_count += 1
