@@ -94,77 +94,89 @@ It's written in Stet, whose pages are experimental. It has been tried only in Ch
 
 ## What's proved
 
-Each of these holds for every call that returns, and says where its proof stops.
+These rules are proved for every input, unless the code stops with an error. Three gaps apply to all
+of them:
+
+- **Screens.** That each screen uses the right rule, with the right turn, key and opponent, and
+  shows its answer, is only tested.
+- **Storage and tabs.** The proofs cover what one tab holds. That the browser stores it and gives it
+  back, and that the tab has what other tabs have saved, are only tested. Once storage has been
+  full, tabs can disagree, and [REVIEWS.md](REVIEWS.md) has three bugs that follow.
+- **What you hear.** The proofs cover which tones are asked for. Turning them into sound or a WAV
+  file, and fading out what's already ringing, are only tested.
+
+### The game
 
 - **Notes.** A card has the number of turns that the rules give it, and counts on exactly that many.
   A lower note never has fewer than a higher one.
-- **The dial.** Each place's list has every note of that pitch that counts, once, and no other. The
-  chord that the dial is given for a turn is the one that was scored. In a piece that's been moved,
-  the notes, the chord's root and the clashes are all just that many places on, and the turns and
-  points are the same. That a screen asks for the right turn and key, and draws it, is only tested.
+- **The dial.** Each place has every note of its pitch that counts, once, and no other. A turn's
+  chord is the one that was scored.
 - **Chords.** The chord that scores has the new note in it, its other notes all count, and no such
   chord is worth more. The clashes are exactly the neighboring pitches that count, each once. That
   each shape is the chord that its name says, with the points listed above, is only tested.
 - No shape clashes with itself, a shape of more notes is worth more, and a note that's played into
   silence scores 0. No note scores more than 10 or less than −4.
-- **Scores.** A play records one result, for its own note, and no move changes an earlier one. A
-  player's score is the sum of their results, each of which is its chord's points less 2 for each
-  clash. The leader is whoever has more.
+- **Scores.** Each play scores once: its chord's points, less 2 for each clash. No later move
+  changes that. A player's score is the sum of their plays, and the leader is whoever has more.
 - **Moves.** A move is accepted just when the rules above allow it, and one that's refused changes
   nothing. No card is lost or doubled. There are always three to draft from, and a draft replaces
   just the one that's taken. That the deal is shuffled is only tested.
-- **Replays.** A match is always just what its deal and its moves lead to, and replaying them gives
-  the same match. So does reading back the text that it's saved or sent as. Storing that text, and
-  putting it in a link, are only tested.
-- **Giving up.** When a tab holds an unfinished match that a person has played in, no screen can
-  save anything but that match and further moves, unless the question about that very match was
-  answered yes. This rests on Stet's experimental model of a page. That a tab holds the newest save,
-  what the question says, and that it isn't asked needlessly, are only tested.
-- **The shelf.** Whatever entries are read, the list has each of their pieces once, highest number
-  first. A match that has had an entry gets no other, even if its piece is gone. A new piece replays
-  as the match that ended, and has a higher number than any entry. Renaming changes just that
-  title, and can't bring a piece back. Removing empties just that piece's entries. A stored piece is
-  read only if it agrees with the fingerprint in its key. Matches are told apart by that 80-bit
-  fingerprint, and nothing proves that two can't share one. That an entry reads back as it was
-  written, and that a match is shelved as soon as it ends, are only tested.
-- **Keeping pieces.** No screen can replace the finished match that its tab holds, unless that has
-  an entry or someone has agreed to lose it. A piece is removed only after a yes about it. Each
-  change reads the shelf afresh, writes only an entry's own key, and deletes none. These rest on
-  Stet's experimental model of a page. That a removal stores the entries that the rule gives is only
-  tested.
-- **The record.** A match's entry has the host's score and the opponent's, unless it was with a
-  friend, a second try or a link. Each match's entry is counted once, and the wins, losses, draws
-  and best are those of the scores that are counted. That the first screen shows them is only
-  tested.
-- **Second tries.** One is the game that the original's deal and earlier moves lead to, with the
-  same opponent and seats, waiting for a person's play on the turn that was chosen. Which turns
-  offer one, and its label, are only tested.
 - **Whose move it is.** A person's move is refused on the computer's turn, and the computer never
   moves for a person. A save or a link that's been edited by hand can have any legal moves.
-- **The computer.** Each of its moves is allowed, and is the choice of the match's own opponent.
-  It's chosen from a record that doesn't have the deck in it, by a search that ends. That the first
-  screen starts a match with the opponent you picked is only tested.
+- **The computer.** It always finds a legal move, in the way of the match's own opponent, and it
+  can't see the deck.
 - Echo plays the card with the most points after your best reply is taken off, and Drip after half
   of it is. Neither plays a card when another would score as much and leave you less.
-- Undertow plays and drafts the card that its search rates highest at a depth of four, and Echo
-  drafts by a depth of two. That the search's ratings are right is only tested, so it's only tested
-  that Undertow weighs your replies at all.
-- **Music.** A bar strikes its turn's card once, has a hum for each note that counts and a glint for
-  each note of the chord that scored, and has no pitch that doesn't count. A hum fills its bar and
-  at most a quarter of the next, and a strike is no longer than its note's turns. The piece has bars
-  until its last note has faded, and no more. That the playback goes through them is only tested.
-- **Another key.** The distance is never more than six. A moved bar has the same tones, each moved
-  by just that distance and otherwise unchanged, and has no pitch that isn't lit on the moved dial.
-  Every bar of a recording is moved by the one distance that it began with. The function that
-  changes the key uses no storage, and asks for silence once. These last two sentences rest on
-  Stet's experimental model of a page. That the playback and "Save as audio" are given the distance
-  that's shown, and that links, the shelf and second tries stay as played, are only tested.
-- **Sound.** No screen can send a tone to the synthesizer while the sound is off, except to record
-  it. While it's on, and once a press has woken the instrument, each tone that's sent gets there. A
-  recording renders each bar once, in order. These rest on Stet's experimental model of a page, and
-  don't cover code that uses the browser's audio by itself. That the screens send the right tones,
-  what the synthesizer makes of them, where a bar is put in the recording, and that the switch
-  silences what's already ringing, are only tested.
+- Undertow plays and drafts the card that it rates highest over four turns, and Echo drafts by its
+  ratings over two. That those ratings are right, or weigh your replies at all, is only tested.
+- **Replays.** A match's deal and moves always replay as the same match, and so does the text that
+  it's saved as. Making a link of that text, and opening one, are only tested.
+- **Second tries.** One has the original's deal, earlier moves, opponent and seats, and waits for a
+  person's play on the turn that was chosen.
+
+### The shelf and the record
+
+- **The list.** It has each piece that was read from storage once, highest number first. A piece is
+  read only if its deal and moves agree with the checksum that was stored with it.
+- **New pieces.** A new piece replays as the match that ended, and its number is higher than any
+  that the tab has read. A finished match isn't shelved twice, even if its piece has been removed.
+  That it's shelved as soon as it ends is only tested.
+- **Renaming and removing.** Renaming changes just that title, and can't bring a piece back. The
+  rule for removing picks just that piece. That the page then leaves the other stored pieces alone
+  is only tested.
+- **The record.** A finished match adds your score and the computer's. Matches with a friend, second
+  tries and links add nothing. The wins, losses, draws and best are those of the scores that are
+  counted. Each ending is counted once, but nothing proves that a match can end only once.
+- Endings are told apart by an 80-bit checksum, and nothing proves that two can't share one.
+
+### The music
+
+- **Bars.** A bar strikes its turn's card once, hums each note that counts, and sounds each note of
+  the chord that scored. It has no pitch that doesn't count. A hum fills its bar and at most a
+  quarter of the next, and a strike is no longer than its note's turns. The piece has bars until its
+  last note has faded, and no more.
+- **Another key.** A piece is never moved by more than six half steps. Every tone of a moved bar is
+  moved by just that distance, and is otherwise the same. So are the dial's notes, chord and
+  clashes, which keep their turns and points. A moved bar has no pitch that isn't lit on its dial.
+
+### What no screen can do
+
+These also rest on Stet's experimental model of a page.
+
+- **Give up a match unasked.** A tab can't save over the unfinished match that it holds, if a person
+  has played in it, without a yes about that very match. It can only add moves. This doesn't protect
+  a match that only another tab holds. What the question says, and that it isn't asked needlessly,
+  are only tested.
+- **Lose a piece unasked.** A tab can't save over the finished match that it holds, unless that has
+  been shelved or someone has agreed to lose it. That doesn't mean that its piece is still there,
+  as it may have been removed or damaged. "Remove" acts only after a yes about that piece.
+- **Play with the sound off.** While a tab has its sound off, it starts no tone, except to record
+  it. While it's on, and after a first press, each tone that a screen asks for reaches the
+  synthesizer. This doesn't cover code that uses the browser's audio by itself.
+- **Record the wrong bars.** A recording is made from each bar once, in order, and all in the key
+  that it began with.
+- **Save a key.** Changing the key uses no storage, and asks for the old key to be silenced. That
+  links, the shelf and second tries stay as played is only tested.
 
 ## What's only tested
 
