@@ -81,3 +81,84 @@ README.md names the first four of these, and I've seen each one.
 - Shelves of 500, 5,000 and 20,000 pieces, which opened in 0.3, 0.4 and 1.2 seconds.
 
 I tried no other browser and no real phone, and didn't judge the sound by ear.
+
+## 2027-01-08, a second review, of commit 7e444c7
+
+The code is the same as above, so I looked elsewhere, and didn't retry those three bugs. I drove the
+built page in Chromium, and found three more. None needs full storage. M, W and F are as above.
+
+### Bugs, worst first
+
+In the first two, to "suspend" a tab is to send SIGSTOP to its renderer process, and to "wake" it is
+to send SIGCONT. That stands in for a system that suspends a tab in the background. Chromium's own
+freezing (`Page.setWebLifecycleState`) didn't show bug 4, in four tries.
+
+**4. A tab that wakes on the computer's turn wipes out whatever was played since, with no press.**
+
+- Input: save M. In tab A, play low B and draft the left card. Switch to another tab, and suspend A
+  0.3 seconds later, while Echo is "listening". Open the page in tab B, and do one of the three
+  things below. Then wake A, and press nothing.
+- Right: B's match stays, and A follows it. README.md says "The browser keeps one match, and every
+  tab follows it. Only beginning a new match replaces it", that this asks first, and that the record
+  counts each match once.
+- Seen: the save becomes M with `0a1` added, and B's table goes to turn 14 against Echo. Nothing
+  asks or warns.
+  - If B played on to turn 21, those turns are lost. That was so in 12 tries of 12, with A hidden,
+    brought to the front, or in its own window. It was also so in 4 of 4 with no signal, when a
+    script kept A busy for 22 seconds instead.
+  - If B gave M up and played ten turns with a friend, that whole match is lost, also after a
+    reload (3 of 3).
+  - If B finished M, always playing the first card and drafting the left one, it's shelved at 21 to
+    46 and then comes back unfinished. Finishing it with the second card each time makes the record
+    "2 losses" for one match. If A isn't suspended, the match stays finished, with 1 loss.
+
+**5. A tab that wakes brings back a removed piece, or undoes its title.**
+
+- Input: save W, and open two tabs. In A, play middle B♭. Suspend B 0.7 seconds later, while the
+  last note rings out. When the match has ended, open "My pieces" in A, and either remove Piece 1 or
+  rename it "Rain". Wait two seconds, and wake B.
+- Right: the shelf stays as A left it. README.md says that a removed piece comes back "only if
+  someone keeps its link, or plays a second try to the very same end", and the shelf's ticket says
+  that it "never comes back by itself".
+- Seen: the removed piece is back as "Piece 1", or "Rain" is "Piece 1" again, in 12 tries of 12. If
+  B is suspended before the card is played, nothing goes wrong (12 tries).
+
+**6. Dragging "Position" while a piece plays breaks up the sound for seconds afterwards.**
+
+- Input: save F, and press "Hear the piece". Three seconds in, drag the slider from turn 1 to about
+  turn 21, back, and there again, at about a second each way. Let go.
+- Right: the piece plays on cleanly from there, as it does after a single sweep.
+- Seen: Chromium's `AudioContext.playbackStats` counts 400 to 650 underruns, which is 4 to 6 seconds
+  of sound that wasn't ready in time (5 tries of 5). They go on at 100 a second for about five
+  seconds after letting go. Two sweeps gave 222, and six gave 983. The same drags while paused, and
+  then "Resume", gave none. This was on four cores with little else running, so the figures will
+  differ elsewhere. I didn't hear it by ear.
+
+### For the owner to decide
+
+- **A card's pitch is too small to read on a short sideways screen.** The letter's font is 17 pixels
+  at 667 by 375, 9 at 800 by 304, and under 6 at 640 by 280. That last is about what a phone that's
+  360 high leaves under a browser's bars. The tests stop at 360 high, but README.md gives the layout
+  no least height.
+- With forced colors, as in a high-contrast theme, the strip has no notes in it. In a light one,
+  "Sound", "Hints" and the key's shapes can hardly be seen.
+- While "Turn by turn" is open over a piece that's playing, M doesn't turn the sound off, and the
+  switch can't be pressed.
+
+### What I tried that held
+
+- 3,359 random presses, keys, reloads, links and Backs in two windows, with the page's pauses
+  shortened. There was no error, no number or match was stored twice, and no stored piece changed
+  after a press on anything but "Remove it" or "Save".
+- Recordings of the five densest of 400 random matches, as played or at −6. Each peaked under 0.55,
+  and ended in silence.
+- 24 quick presses of "Lower" and "Higher", and 40 quick tries of cards. The sound kept up.
+- Keys behind the rules' dialog, with Ctrl, Alt or ⌘, and with Caps Lock, and Enter held on a card.
+- Double presses on "Begin a new match", "Try again from here" and the draft, and triple ones on a
+  card, by mouse and by touch. None gave a match up or made a move too many.
+- Sorting "Turn by turn" and then trying again, and a press on each of the strip's 24 notes.
+- A link with `/index.html?x=1` in it, and Back to it. A damaged save, and damaged preferences.
+- The table at 16 more sizes, from 320 by 568 to 1366 by 620, with no scrolling sideways.
+
+I tried no other browser and no real phone, so I can't say how often a phone suspends a tab at the
+moments that bugs 4 and 5 need.
