@@ -15,6 +15,8 @@ PATIENCE_SECONDS = 30
 
 # These are the matches of site/src/page_helpers.tests.
 BETWEEN_FRIENDS = "friend-first-10-"
+ON_TURN_13 = "echo-first-10-1a0a0b2c3c0a3a0a1b0b1b2a"
+ON_TURN_24 = "drip-second-23-1a0b0a2b0a2a1a3a2a3c0a2c3a1c1a0b1a0a0a3a3a1b3z"
 FINISHED = "echo-first-10-1a0a0b2c3c0a3a0a1b0b1b2a3c1a3a3b3c0c3a3a0a2a0z1z"
 
 # Each is a card's height, in semitones above the lowest one.
@@ -45,11 +47,15 @@ class Browser:
         self.session = self.call("Target.attachToTarget", flatten=True, **target)
         self.call("Page.enable")
 
-    def call(self, method, **params):
+    # This doesn't wait for the answer.
+    def send(self, method, **params):
         self.sent += 1
         message = {"id": self.sent, "method": method, "params": params, **self.session}
         self.process.stdin.write(json.dumps(message).encode() + b"\0")
         self.process.stdin.flush()
+
+    def call(self, method, **params):
+        self.send(method, **params)
         while True:
             while b"\0" not in self.unread:
                 more = self.process.stdout.read1()

@@ -1,0 +1,71 @@
+#!/usr/bin/env python3
+"""Suspends a tab of the built page on the computer's turn, and sees what it does when it wakes.
+
+Each of Chromium's tabs has its own copy of what's stored, which a page test doesn't simulate.
+"""
+import contextlib
+import time
+
+from listening import ON_TURN_13, open_browser
+from tabs import Tab
+
+
+@contextlib.contextmanager
+def suspended_on_echos_turn(tab):
+    tab.find_process()
+    tab.take_turns(1)
+    time.sleep(0.3)
+    with tab.suspended():
+        yield
+
+
+def wake_after_a_match_with_a_friend(browser, url, is_in_front):
+    with Tab(browser, url, ON_TURN_13) as sleeper:
+        with suspended_on_echos_turn(sleeper):
+            other = Tab(browser, url)
+            other.give_up_for_a_friend()
+            other.take_turns(10)
+            time.sleep(1)
+            stored = other.stored()
+            if is_in_front:
+                sleeper.driver().send("Page.bringToFront")
+        time.sleep(5)
+        with other:
+            for tab in [other, sleeper]:
+                assert tab.stored() == stored, f"the save became {tab.stored()['match']}"
+                tab.expect(".turn", ["Turn 11 of 24"])
+                tab.reload()
+                tab.expect(".turn, .own h2", ["Turn 11 of 24", "Amber"])
+
+
+def wake_after_the_match_has_ended(browser, url):
+    with Tab(browser, url, ON_TURN_13) as sleeper:
+        with suspended_on_echos_turn(sleeper):
+            other = Tab(browser, url)
+            other.take_turns(4)
+            other.play_first_card()
+            other.expect(".result .score", ["21", "46"])
+        time.sleep(5)
+        with other:
+            for tab in [other, sleeper]:
+                tab.expect(".result .score", ["21", "46"], seconds=1)
+                tab.click("New match")
+                tab.expect(".record", ["0 wins, 1 loss, 0 draws, best 21"])
+                tab.click("My pieces")
+                tab.expect(".shelf h2", ["Piece 1"])
+
+
+def wake_alone(browser, url):
+    with Tab(browser, url, ON_TURN_13) as sleeper:
+        with suspended_on_echos_turn(sleeper):
+            time.sleep(10)
+        sleeper.expect(".turn, .own .score", ["Turn 15 of 24", "15"])
+        sleeper.expect(".rival .score", ["28"])
+        assert sleeper.texts(".news")[0].startswith("Echo played low A♭")
+
+
+with open_browser() as (browser, url):
+    for is_in_front in [False, True]:
+        wake_after_a_match_with_a_friend(browser, url, is_in_front)
+    wake_after_the_match_has_ended(browser, url)
+    wake_alone(browser, url)
