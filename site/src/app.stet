@@ -19,6 +19,7 @@ import ./shelf { Piece, Receipt }
 import ./speaker { Speaker, WebAudio }
 import ./synth
 import ./top_bar { TopBar }
+import ./waking
 import ./welcome { Welcome }
 
 with Speaker = WebAudio {}
@@ -54,6 +55,9 @@ claim never uses archive.store except [
   archive.rename,
   archive.remove,
 ]
+
+// No timer or press stores anything until its tab has caught up with the others.
+claim before Storage.set(_, _, _) { waking.catch_up returned _ }
 
 claim never uses Storage.set except [
   session.save,
