@@ -41,6 +41,8 @@ It's written in Stet, whose pages are experimental. It has been tried only in Ch
 - A new match asks first, if the kept one is unfinished and a person has played a card in it. That
   goes for a match that the browser couldn't save, too. The match waits for the answer, and keeping
   it changes nothing. If another tab changes the save, the question closes and nothing is replaced.
+- A tab that wakes stores nothing for 0.4 seconds, while it hears what the others have saved. A move
+  that's due or pressed in that time is then made, unless the match has changed.
 - A tab whose save has failed stops following the others. If one of them has a match to lose by the
   time that this tab begins a new one, it shows that match instead.
 - A link holds a finished match, names its players Amber and Azure, and leaves the visitor's own
@@ -229,7 +231,7 @@ model of the rules is in model.tests, and has to stay apart from the code that i
 | Rules, with no vars or views | cards, echoes, chords, game, opponent, contest, notation, shelf, shelf_text, record |
 | What to show and say | scene, hints, narration, words, geometry |
 | Sound | music composes it, synth makes it, speaker plays it, and recording and wav save it |
-| State | session, archive, preferences, keys, sharing |
+| State | session, archive, preferences, waking, keys, sharing |
 | Screens | app, welcome, board, recital, my_pieces, help, question |
 | Their parts | dial, tank, rows, card_face, prompt, shapes, roll, turn_table, top_bar |
 

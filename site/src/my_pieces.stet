@@ -11,6 +11,7 @@ import ./question
 import ./roll { Thumbnail }
 import ./session
 import ./shelf { Piece, Receipt, longest_title }
+import ./waking
 import ./words { with_minus }
 
 // Drawing a piece means replaying it, so a long shelf has pages.
@@ -23,7 +24,10 @@ pub view ShelfButton() {
 }
 
 pub view KeepButton(linked: Contest) {
-  fn keep() {
+  action keep() {
+    skip if running
+
+    await waking.catch_up()
     if archive.keep_link(linked)
         and shelf.find_piece(archive.entries, Transcript.of(linked)) is some(piece) {
       toasts.show("It’s in My pieces, as “{piece.title()}”.", kind: :success)
@@ -99,8 +103,11 @@ view Row(piece: Piece, contest: Contest, has_focus: Bool, on.open) {
     run while @is_removing
 
     asked_about = copy piece
-    if await question.agrees_to_remove(asked_about) and not archive.remove(asked_about) {
-      toasts.show("This browser couldn’t remove the piece.", kind: :error)
+    if await question.agrees_to_remove(asked_about) {
+      await waking.catch_up()
+      if not archive.remove(asked_about) {
+        toasts.show("This browser couldn’t remove the piece.", kind: :error)
+      }
     }
 
     @is_removing = false
@@ -142,9 +149,12 @@ view Renaming(piece: Piece, on.close) {
   var has_failed = false
   live title = shelf.read_title(@typed)
 
-  fn save() {
+  action save() {
+    skip if running
+
+    await waking.catch_up()
     @has_failed = not archive.rename(piece.receipt, @title else return)
-    if not @has_failed { on.close() }
+    if not @has_failed { await on.close() }
   }
 
   <dialog.Dialog class="renaming" aria-label="Rename the piece" on.close={on.close()}>

@@ -14,6 +14,7 @@ import ./scene { Scene, preview_of, scene_on }
 import ./sharing
 import ./shelf
 import ./speaker { Speaker }
+import ./waking
 
 // These pauses give people time to follow the computer, and to look at a chord before it goes.
 const thinking_time = 1200ms
@@ -66,7 +67,10 @@ pub fn current_scene(contest: Contest) -> Scene {
 }
 
 // A tab that's been asleep catches up first, so that it asks about the match that's saved now.
-pub fn start(opponent: Opponent?) {
+pub action start(opponent: Opponent?) {
+  skip if running
+
+  await waking.catch_up()
   @saved.read_again()
 
   // Going second is a little easier, so the host does that first, and the players then take it in
@@ -75,7 +79,10 @@ pub fn start(opponent: Opponent?) {
   replace_with(Contest(Setup { seed: random_id(), opponent, host }))
 }
 
-pub fn try_again(original: Contest, turn: Size) {
+pub action try_again(original: Contest, turn: Size) {
+  skip if running
+
+  await waking.catch_up()
   @saved.read_again()
   replace_with(original.second_try(turn, random_id()))
 }
@@ -96,7 +103,9 @@ fn would_be_lost(contest: Contest) -> Bool { contest.is_at_stake() or not shelve
 action ask_first(current: Contest, next: Contest) {
   skip if running
 
-  if await question.agrees_to_give_up(current) { begin(copy current, next) }
+  if not await question.agrees_to_give_up(current) { return }
+  await waking.catch_up()
+  begin(copy current, next)
 }
 
 // Nobody was asked about a match that this tab has missed, so that's taken up in place of the new
@@ -166,10 +175,17 @@ pub fn play_lifted() {
 pub fn choose(move: Move) {
   shown = copy @contest else return
   var next = copy shown
-  if not (next.choose(move) and advance_to(shown, next)) { return }
+  if next.choose(move) { make_move(shown, next) }
+}
+
+action make_move(shown: Contest, next: Contest) {
+  skip if running
+
+  await waking.catch_up()
+  if not advance_to(copy shown, next) { return }
 
   // The card that had the focus has gone, and the draft is what comes next.
-  if move is :play(_) { Window.focus("market") }
+  if next.moves.last() is some(:play(_)) { Window.focus("market") }
 }
 
 task carry_on {
@@ -178,8 +194,8 @@ task carry_on {
 
   current = @contest else return
   if current.awaits_person() or current.game.phase() == :over { return }
-  await sleep(if current.game.phase() == :playing { thinking_time } else { listening_time })
-  if @is_following { await sleep(follower_delay) }
+  await waking.pause(if current.game.phase() == :playing { thinking_time } else { listening_time })
+  if @is_following { await waking.pause(follower_delay) }
   shown = copy @contest else return
   var next = copy shown
   next.carry_on()
@@ -190,7 +206,7 @@ task carry_on {
 task shelve_when_over {
   restart on @contest
 
-  if @contest is some(current) { _ = shelve_if_over(current) }
+  if @contest is some(current) { shelve_once_awake(current) }
 }
 
 // Removing a piece may have made room.
@@ -198,7 +214,14 @@ task shelve_once_there_is_room {
   run while @is_unkept
   restart on archive.entries
 
-  if @contest is some(current) { _ = shelve_if_over(current) }
+  if @contest is some(current) { shelve_once_awake(current) }
+}
+
+action shelve_once_awake(contest: Contest) {
+  queue if running
+
+  await waking.catch_up()
+  _ = shelve_if_over(contest)
 }
 
 // Returns false if the match has ended, and the browser can't store it.
@@ -235,7 +258,7 @@ fn follow_other_tab() {
   ask_first.stop()
 
   // This is the last chance for a piece that only this tab has.
-  if @is_unkept and @contest is some(current) { _ = shelve_if_over(current) }
+  if @is_unkept and @contest is some(current) { shelve_once_awake(current) }
   @contest = notation.read(@saved.value) else return
   @is_following = true
   @has_just_ended = false

@@ -5,6 +5,7 @@ Each of Chromium's tabs has its own copy of what's stored, which a page test doe
 """
 import contextlib
 import time
+from concurrent.futures import ThreadPoolExecutor
 
 from listening import ON_TURN_13, open_browser
 from tabs import Tab
@@ -64,8 +65,14 @@ def wake_alone(browser, url):
         assert sleeper.texts(".news")[0].startswith("Echo played low A♭")
 
 
-with open_browser() as (browser, url):
-    for is_in_front in [False, True]:
-        wake_after_a_match_with_a_friend(browser, url, is_in_front)
-    wake_after_the_match_has_ended(browser, url)
-    wake_alone(browser, url)
+def run(case, *arguments):
+    with open_browser() as (browser, url):
+        case(browser, url, *arguments)
+
+
+# The cases mostly wait, so two run at a time.
+with ThreadPoolExecutor(2) as pool:
+    runs = [pool.submit(run, case) for case in [wake_after_the_match_has_ended, wake_alone]]
+    runs += [pool.submit(run, wake_after_a_match_with_a_friend, it) for it in [False, True]]
+    for finished in runs:
+        finished.result()
