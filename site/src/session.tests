@@ -1,10 +1,10 @@
 import json
 import random
-import test_tabs { BrowserTab, css, open_tab, wait }
+import test_tabs { BrowserTab, css, open_tab, role, wait }
 
 import ./page_helpers {
   Listener, between_friends, face, finished, heard, on_turn_13, open_match, play, saved_match,
-  scores,
+  saved_text, scores,
 }
 
 with test_tabs, Speaker = Listener {}
@@ -154,4 +154,56 @@ test "whatever two tabs do, a person's move is lost only by giving up the match 
       expect after.setup == before.setup and after.moves.starts_with(before.moves)
     }
   }
+}
+
+// Gives a tab that has played low B on turn 13, and couldn't save it.
+fn fail_to_save_low_b() -> BrowserTab {
+  tab = open_match(on_turn_13)
+  tab.set_storage_full(true)
+  play(tab, "low B")
+  expect tab.has_text(role(:alert), "couldn't be saved") and saved_text(tab) == on_turn_13
+  tab.set_storage_full(false)
+  tab
+}
+
+test "a tab that couldn't save gives way to a match with a friend that another tab has saved" {
+  tab = fail_to_save_low_b()
+  other = open_tab("/")
+  for label in ["New match", "A friend", "Begin a new match", "Give it up"] { other.click(label) }
+
+  for _ in 0..10 { take_step(other, :press_keys) }
+
+  friends = saved_text(other)
+  tab.press("a")
+  wait(5s)
+  expect saved_text(tab) == friends
+  for either in [tab, other] {
+    expect either.is_visible("Turn 11 of 24") and either.is_visible("Amber")
+    either.reload()
+    expect either.is_visible("Turn 11 of 24")
+  }
+}
+
+test "a tab that couldn't save gives way to later turns of the same match" {
+  tab = fail_to_save_low_b()
+  other = open_tab("/")
+  for _ in 0..3 {
+    take_step(other, :press_keys)
+    wait(4s)
+  }
+
+  tab.press("a")
+  for either in [tab, other] {
+    expect either.is_visible("Turn 19 of 24") and scores(either) == ["19", "35"]
+  }
+}
+
+test "a tab that couldn't save plays on, and saves it all, if no other tab has saved" {
+  tab = fail_to_save_low_b()
+  for label in ["New match", "My pieces", "Back", "Back to my match"] { tab.click(label) }
+
+  tab.press("a")
+  wait(4s)
+  tab.reload()
+  expect tab.is_visible("Turn 15 of 24") and scores(tab) == ["15", "28"]
 }
