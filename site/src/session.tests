@@ -2,6 +2,7 @@ import json
 import random
 import test_tabs { BrowserTab, css, open_tab, role, wait }
 
+import ./cards { pitch_name }
 import ./page_helpers {
   Listener, between_friends, face, finished, heard, on_turn_13, open_match, play, saved_match,
   saved_text, scores,
@@ -206,4 +207,74 @@ test "a tab that couldn't save plays on, and saves it all, if no other tab has s
   wait(4s)
   tab.reload()
   expect tab.is_visible("Turn 15 of 24") and scores(tab) == ["15", "28"]
+}
+
+type StorageDeed = move | fill_or_make_room | reload | give_up | miss_a_move
+
+const storage_deeds: List<StorageDeed> = [
+  :move, :move, :move, :move, :fill_or_make_room, :fill_or_make_room, :reload, :give_up,
+  :miss_a_move,
+]
+
+// Plays the first card, or drafts the left one.
+fn after_a_move(contest: Contest) -> Contest {
+  var next = copy contest
+  expect next.choose(:play(0)) or next.choose(:draft(0))
+  next
+}
+
+fn press_for_a_move(tab: BrowserTab, shown: Contest) {
+  if shown.game.phase() == :drafting { return tab.press("a") }
+  for _ in 0..2 { tab.press("1") }
+}
+
+fn expect_table(tab: BrowserTab, contest: Contest) {
+  game = contest.game
+  cards = game.hand(contest.setup.host.other()) + game.market + game.hand(contest.setup.host)
+  expect tab.is_visible("Turn {game.turn + 1} of 24")
+  expect tab.texts(css(".face svg")) == cards.map(card => "{pitch_name(card.pitch)}")
+}
+
+// In the model, each tab has a match of its own until one of them saves, and then both have that.
+test "whenever storage fills, both tabs show the latest save, or else their own unsaved moves" {
+  set_time_limit(120s)
+  tabs = [open_match(between_friends), open_tab("/")]
+  var stored = saved_match(tabs[0]), is_full = false, rng = random.new(each(0..4))
+  var held = [stored, stored]
+  for _ in 0..40 {
+    which = rng.below(2)
+    (tab, before) = (tabs[which], copy stored)
+    match storage_deeds[rng.below(storage_deeds.size)] {
+      :move => {
+        press_for_a_move(tab, held[which])
+        held[which] = after_a_move(held[which])
+        if not is_full { stored = held[which] }
+      }
+      :fill_or_make_room => {
+        is_full = not is_full
+        for either in tabs { either.set_storage_full(is_full) }
+      }
+      :reload => {
+        tab.reload()
+        held[which] = stored
+      }
+      :give_up => {
+        if is_full { continue }
+        click_any_of(tab, ["New match", "Begin a new match", "Give it up"])
+        stored = saved_match(tab)
+        expect stored.moves.is_empty() and stored.setup != before.setup
+      }
+      :miss_a_move => {
+        stored = after_a_move(stored)
+        tab.store(:local, "match", json.quote(notation.write(stored)), is_heard: false)
+        press_for_a_move(tab, held[which])
+        tabs[1 - which].hide()
+        tabs[1 - which].show()
+      }
+    }
+
+    if stored != before { held = [stored, stored] }
+    expect saved_match(tab) == stored
+    for at, either in tabs { expect_table(either, held[at]) }
+  }
 }
