@@ -43,8 +43,9 @@ It's written in Stet, whose pages are experimental. It has been tried only in Ch
   it changes nothing. If another tab changes the save, the question closes and nothing is replaced.
 - A tab that wakes stores nothing for 0.4 seconds, while it hears what the others have saved. A move
   that's due or pressed in that time is then made, unless the match has changed.
-- A tab whose save has failed stops following the others. If one of them has a match to lose by the
-  time that this tab begins a new one, it shows that match instead.
+- A tab whose save has failed plays on, and tries again with each move. Once another tab has saved,
+  it shows that match, and drops its own unsaved moves. But if it has a finished piece that couldn't
+  be saved or shelved, it first waits until that's shelved or given up.
 - A link holds a finished match, names its players Amber and Azure, and leaves the visitor's own
   match alone.
 - Turning the sound off silences every tab within half a second, echo and all, and turning it on

@@ -162,16 +162,36 @@ test "a saved match that couldn't be shelved is tried again before another tab's
 
 test "a tab whose save has failed doesn't replace a match that another has played in since" {
   tab = end_with_storage_full()
-  if each(false, true) { tab.set_storage_full(false) }
+  has_room = each(false, true)
+  if has_room { tab.set_storage_full(false) }
   tab.store(:local, "match", json.quote(on_turn_13))
-  tab.click("Play again")
-  if not questions(tab).is_empty() { tab.click("Give it up") }
+  if not has_room {
+    expect says_unkept(tab)
+    for label in ["Play again", "Give it up"] { tab.click(label) }
+  }
+
   expect saved_text(tab) == on_turn_13 and tab.is_visible("Turn 13 of 24")
   for label in ["New match", "Begin a new match"] { tab.click(label) }
 
   expect questions(tab) == ["Give up your match against Echo, on turn 13?"]
   tab.click("Give it up")
   expect tab.is_visible("Turn 1 of 24")
+}
+
+test "a piece that only one tab has is shelved before that tab follows another's save" {
+  tab = end_with_storage_full()
+  has_room_first = each(false, true)
+  if has_room_first { tab.set_storage_full(false) }
+  tab.store(:local, "match", json.quote(on_turn_13))
+  if not has_room_first {
+    tab.set_storage_full(false)
+    other = open_tab("/")
+    _ = read_shelf(other)
+    remove_piece(other, "Piece 1")
+  }
+
+  expect saved_text(tab) == on_turn_13 and tab.is_visible("Turn 13 of 24")
+  expect read_shelf(tab)[0] == "Piece 2: You 40, Drip 36"
 }
 
 test "a match that's on the shelf needs no question, even if storage has filled up since" {

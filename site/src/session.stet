@@ -24,14 +24,17 @@ const listening_time = 2s
 // tab makes them only if they're this late.
 const follower_delay = 1s
 
-// The browser keeps one match, and every tab follows it.
+// The browser keeps one match, and every tab follows it. The slot writes it, and says if that
+// fails. But it then stops following other tabs, so this file does the reading.
 const slot_key = "match"
-live saved = storage.slot(slot_key, "", on.outside_change: follow_other_tab())
+live saved = storage.slot(slot_key, "")
+live other_tabs = storage.watch(slot_key, on.outside_change: hear_other_tab())
 
-// After a save fails, the slot stops following other tabs. This is the last save that it knew of.
-var last_known: Text? = none
+// The stored text that this tab last took up or wrote, and whether it has played on since.
+var last_known = Storage.get(:local, slot_key)
+var is_unsaved = false
 
-pub var contest: Contest? = notation.read(@saved.value)
+pub var contest: Contest? = read_save(@last_known)
 var is_following = false
 
 // The first screen can be opened in the middle of a match, which then waits.
@@ -71,7 +74,7 @@ pub action start(opponent: Opponent?) {
   skip if running
 
   await waking.catch_up()
-  @saved.read_again()
+  follow_other_tab()
 
   // Going second is a little easier, so the host does that first, and the players then take it in
   // turns.
@@ -83,7 +86,7 @@ pub action try_again(original: Contest, turn: Size) {
   skip if running
 
   await waking.catch_up()
-  @saved.read_again()
+  follow_other_tab()
   replace_with(original.second_try(turn, random_id()))
 }
 
@@ -105,24 +108,14 @@ action ask_first(current: Contest, next: Contest) {
 
   if not await question.agrees_to_give_up(current) { return }
   await waking.catch_up()
+  @refused = none
   begin(copy current, next)
 }
 
-// Nobody was asked about a match that this tab has missed, so that's taken up in place of the new
-// one.
 fn begin(shown: Contest?, next: Contest) {
-  if not advance_to(shown, missed_match() else next) { return }
+  if not advance_to(shown, next) { return }
   @is_at_table = true
   close_shelf()
-}
-
-// What another tab has played since this one's saves began to fail.
-fn missed_match() -> Contest? {
-  stored = Storage.get(:local, slot_key)
-  if not @saved.has_failed or stored == @last_known { return none }
-  @last_known = stored
-  missed = try notation.read(try json.try_decode<Text>(try stored))
-  if would_be_lost(missed) { missed } else { none }
 }
 
 pub fn leave_table() {
@@ -206,22 +199,18 @@ task carry_on {
 task shelve_when_over {
   restart on @contest
 
-  if @contest is some(current) { shelve_once_awake(current) }
+  await waking.catch_up()
+  if @contest is some(current) { _ = shelve_if_over(current) }
 }
 
 // Removing a piece may have made room.
 task shelve_once_there_is_room {
-  run while @is_unkept
+  run while @is_unkept or @is_unsaved
   restart on archive.entries
 
-  if @contest is some(current) { shelve_once_awake(current) }
-}
-
-action shelve_once_awake(contest: Contest) {
-  queue if running
-
   await waking.catch_up()
-  _ = shelve_if_over(contest)
+  if @contest is some(current) { _ = shelve_if_over(current) }
+  follow_other_tab()
 }
 
 // Returns false if the match has ended, and the browser can't store it.
@@ -234,10 +223,9 @@ fn shelve_if_over(contest: Contest) -> Bool {
 // Saves a move or a new match in place of `shown`. A tab that's been asleep may have missed
 // another's save. Then this returns false, and shows that save instead.
 fn advance_to(shown: Contest?, next: Contest) -> Bool {
-  @saved.read_again()
-  if @contest != shown { return false }
+  follow_other_tab()
+  if @contest != shown or not save(next) { return false }
 
-  save(next)
   @is_following = false
   @has_just_ended = next.game.phase() == :over
   put_down()
@@ -248,18 +236,54 @@ fn advance_to(shown: Contest?, next: Contest) -> Bool {
   true
 }
 
-fn save(next: Contest) {
-  if not @saved.has_failed { @last_known = Storage.get(:local, slot_key) }
+// Returns false if another tab has saved a match that this one hasn't taken up. If the browser
+// refuses the save, the match goes on in this tab.
+fn save(next: Contest) -> Bool {
+  spec known = old @last_known
+  claim before Storage.set(_, _, _) {
+    any Storage.get(_, key) returned stored { key == slot_key and stored == known }
+  }
+
+  if Storage.get(:local, slot_key) != @last_known { return false }
   @saved.set(notation.write(next))
+  @last_known = Storage.get(:local, slot_key)
+  @is_unsaved = @saved.has_failed
   @contest = next
+  true
 }
 
-fn follow_other_tab() {
-  ask_first.stop()
+fn read_save(stored: Text?) -> Contest? { notation.read(try json.try_decode<Text>(try stored)) }
 
-  // This is the last chance for a piece that only this tab has.
-  if @is_unkept and @contest is some(current) { shelve_once_awake(current) }
-  @contest = notation.read(@saved.value) else return
+action hear_other_tab() {
+  skip if running
+
+  await waking.catch_up()
+  follow_other_tab()
+}
+
+// A tab that's been frozen may not be told what it missed.
+task listen_on_waking {
+  loop {
+    await Window.wait_for(["visibilitychange", "pageshow"])
+    hear_other_tab()
+  }
+}
+
+// Takes up whatever another tab has saved, in place of any moves that this one couldn't save.
+fn follow_other_tab() {
+  stored = Storage.get(:local, slot_key)
+  if stored == @last_known { return }
+
+  // This is the last chance for a piece that couldn't be kept. If no other tab has seen it, so that
+  // nobody has been asked, it stays until it's shelved or given up.
+  if @is_unkept and @contest is some(current) {
+    if not shelve_if_over(current) and @is_unsaved { return }
+  }
+
+  ask_first.stop()
+  @last_known = stored
+  @contest = read_save(stored) else return
+  @is_unsaved = false
   @is_following = true
   @has_just_ended = false
   put_down()

@@ -228,6 +228,11 @@ fn press_for_a_move(tab: BrowserTab, shown: Contest) {
   for _ in 0..2 { tab.press("1") }
 }
 
+fn hide_and_show(tab: BrowserTab) {
+  tab.hide()
+  tab.show()
+}
+
 fn expect_table(tab: BrowserTab, contest: Contest) {
   game = contest.game
   cards = game.hand(contest.setup.host.other()) + game.market + game.hand(contest.setup.host)
@@ -267,9 +272,10 @@ test "whenever storage fills, both tabs show the latest save, or else their own 
       :miss_a_move => {
         stored = after_a_move(stored)
         tab.store(:local, "match", json.quote(notation.write(stored)), is_heard: false)
-        press_for_a_move(tab, held[which])
-        tabs[1 - which].hide()
-        tabs[1 - which].show()
+
+        // If that's just the move that this tab couldn't save, a press would rightly make the next.
+        if held[which] == stored { hide_and_show(tab) } else { press_for_a_move(tab, held[which]) }
+        hide_and_show(tabs[1 - which])
       }
     }
 
