@@ -1,4 +1,4 @@
-import test_tabs { open_tab }
+import test_tabs { css, open_tab }
 
 import ./page_helpers {
   Listener, end_with, finished, on_turn_24, open_match, open_with_first_piece, read_record,
@@ -9,6 +9,7 @@ import ./speaker { Speaker }
 with test_tabs, Speaker = Listener {}
 
 const one_loss = "Echo: 0 wins, 1 loss, 0 draws, best 35"
+const one_win = "Drip: 1 win, 0 losses, 0 draws, best 40"
 
 test "a saved match counts once, through reloads and tabs, and against its own opponent alone" {
   expect read_record(open_tab("/")).is_empty()
@@ -60,4 +61,39 @@ test "a match counts though its piece was kept from a link first" {
   remove_piece(tab, "Piece 1")
   tab.reload()
   expect read_shelf(tab).is_empty()
+}
+
+test "a match that's shelved once there's room is saved as finished, and a second try doesn't count" {
+  for seed in 1..=8 {
+    open_match("friend-first-{seed}-{"0a".repeat(22)}0z0z").close()
+  }
+
+  tab = open_match(on_turn_24)
+  tab.set_storage_full(true)
+  end_with(tab, "middle B♭")
+  expect read_shelf(tab).size == 8
+  tab.set_storage_full(false)
+  for number in 1..=6 { remove_piece(tab, "Piece {number}") }
+
+  tab.reload()
+  expect tab.texts(css(".result .score")) == ["40", "36"]
+  expect read_shelf(tab).size == 3
+  expect tab.texts(css(".shelf h2")) == ["Piece 9", "Piece 8", "Piece 7"]
+  expect read_record(tab) == [one_win]
+  for label in ["Back to my match", "Turn by turn"] { tab.click(label) }
+
+  try_from(tab, 24)
+  end_with(tab, "high F♯")
+  expect read_shelf(tab)[0] == "Piece 10: You 36, Drip 36, Second try"
+  expect read_record(tab) == [one_win]
+}
+
+test "a match that's ended again is shelved, but only its first ending counts" {
+  first = open_match(on_turn_24)
+  end_with(first, "middle B♭")
+  first.close()
+  tab = open_match(on_turn_24)
+  end_with(tab, "high F♯")
+  expect read_shelf(tab) == ["Piece 2: You 36, Drip 36", "Piece 1: You 40, Drip 36"]
+  expect read_record(tab) == [one_win]
 }
