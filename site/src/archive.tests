@@ -206,9 +206,12 @@ test "a match that's on the shelf needs no question, even if storage has filled 
 // These are the four ways for that last turn against Drip to go, by the card's place in the hand.
 const last_scores = [39, 40, 33, 36]
 
-// A plain model of the shelf and the record, in which a piece is known by its last card.
+// A plain model of the shelf and the record, in which a piece is known by its last card. There are
+// two matches, which differ only in their opponent, and either may be ended again and again.
 data ModelPiece { slot: Int, number: Int, title: Text, players: Text }
-data Model { pieces: List<ModelPiece> = [], last_number: Int = 0, counted: List<Int> = [] }
+data Model { pieces: List<ModelPiece> = [], last_number: Int = 0, endings: List<(Text, Int)> = [] }
+
+const rivals: List<Text> = ["Drip", "Echo"]
 
 fn Model.shelve(edit self, slot: Int, players: Str) {
   if @pieces.any(piece => piece.slot == slot) { return }
@@ -222,26 +225,30 @@ fn Model.shelve(edit self, slot: Int, players: Str) {
 }
 
 fn Model.record(self) -> List<Text> {
-  own = @counted.map(slot => last_scores[slot])
-  best = own.max() else return []
-  wins = own.count(it => it > 36).with_noun("win", "wins")
-  losses = own.count(it => it < 36).with_noun("loss", "losses")
-  ["Drip: {wins}, {losses}, {own.count(it => it == 36).with_noun("draw", "draws")}, best {best}"]
+  rivals.filter_map(rival => {
+    (_, slot) = try @endings.first_where(ending => ending.0 == rival)
+    own = last_scores[slot]
+    wins = if own > 36 { "1 win" } else { "0 wins" }
+    losses = if own < 36 { "1 loss" } else { "0 losses" }
+    "{rival}: {wins}, {losses}, {if own == 36 { "1 draw" } else { "0 draws" }}, best {own}"
+  })
 }
 
 type Deed = finish | keep_link | try_again | rename | remove | reload
 
-fn act(tab: BrowserTab, edit model: Model, deed: Deed, slot: Int) {
+fn act(tab: BrowserTab, edit model: Model, deed: Deed, choice: Int) {
+  (slot, rival) = (choice % 4, rivals[choice / 4])
   score = last_scores[slot]
   at = model.pieces.find_where(piece => piece.slot == slot)
   match deed {
     :finish => {
-      tab.store(:local, "match", json.quote("{on_turn_24}{slot}"))
+      last_turn = on_turn_24.replace("drip", rival.lower_ascii())
+      tab.store(:local, "match", json.quote("{last_turn}{slot}"))
       tab.reload()
       wait(4s)
-      if model.counted.has(slot) { return }
-      model.counted.push(slot)
-      model.shelve(slot, "You {score}, Drip 36")
+      if model.endings.has((rival, slot)) { return }
+      model.endings.push((rival, slot))
+      model.shelve(slot, "You {score}, {rival} 36")
     }
     :keep_link => {
       tab.visit("/#piece-{on_turn_24}{slot}z")
@@ -258,7 +265,8 @@ fn act(tab: BrowserTab, edit model: Model, deed: Deed, slot: Int) {
       for _ in 0..2 { tab.press("{slot + 1}") }
 
       wait(4s)
-      model.shelve(slot, "You {score}, Drip 36, Second try")
+      same_rival = if original.players.contains("Drip") { "Drip" } else { "Echo" }
+      model.shelve(slot, "You {score}, {same_rival} 36, Second try")
     }
     :rename => {
       edit piece = model.pieces[at else return]
@@ -285,15 +293,15 @@ test "whatever two tabs do, awake or asleep, the shelf and the record are those 
 
     // Both tabs miss one deed, and then one of them ends a match or keeps a link.
     if rng.below(3) == 0 {
-      (missed, slot) = (Deed.all[rng.below(6)], rng.below(4))
-      while_asleep(tab, other => act(other, edit model, missed, slot))
-      act(tab, edit model, Deed.all[rng.below(2)], rng.below(4))
+      (missed, choice) = (Deed.all[rng.below(6)], rng.below(8))
+      while_asleep(tab, other => act(other, edit model, missed, choice))
+      act(tab, edit model, Deed.all[rng.below(2)], rng.below(8))
       for either in tabs {
         either.hide()
         either.show()
       }
     } else {
-      act(tab, edit model, Deed.all[rng.below(6)], rng.below(4))
+      act(tab, edit model, Deed.all[rng.below(6)], rng.below(8))
     }
 
     for either in tabs {

@@ -33,9 +33,11 @@ test "a win or a draw counts once in both of the tabs that saw it" {
 test "the best score is the highest of one's own, even below zero" {
   tab = open_match("drip-second-1-{"0a".repeat(22)}0z0z")
   expect read_record(tab) == ["Drip: 0 wins, 1 loss, 0 draws, best −10"]
-  for last_play in [1, 2, 0] { open_match("{on_turn_24}{last_play}z").close() }
+  for saved in ["drip-second-{finished}", "drip-first-{finished}", "{on_turn_24}1z"] {
+    open_match(saved).close()
+  }
 
-  expect read_record(tab) == ["Drip: 2 wins, 2 losses, 0 draws, best 40"]
+  expect read_record(tab) == ["Drip: 2 wins, 2 losses, 0 draws, best 49"]
 }
 
 test "a friend, a link and a second try never count, and removing a piece changes nothing" {

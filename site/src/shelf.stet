@@ -161,6 +161,13 @@ pub fn entry_for_match(entries: [Entry], contest: Contest) -> Entry? {
     result?.receipt == piece.receipt and not piece.is_link and is_new_piece(piece, contest, entries)
   }
 
+  // A match that's in the record already never adds to it again.
+  claim every earlier in entries {
+    if earlier.receipt.score is not none and earlier.piece?.transcript.setup == contest.setup {
+      result?.receipt.score is none
+    }
+  }
+
   if has_receipt(entries, contest) { return none }
   transcript = Transcript.of(contest)
   first = find_piece(entries, transcript)
