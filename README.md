@@ -69,6 +69,8 @@ It's written in Stet, whose pages are experimental. It has been tried only in Ch
   and a link has no title or label in it.
 - The record counts each finished match against a computer once, even if its piece was kept from a
   link first, or has been removed. Second tries, links and matches with a friend never count.
+- If a match is ended twice, both pieces are shelved, and only the first ending that's stored counts.
+  A match is known by its deal, opponent and seats.
 - A second try begins just before a play that a person made, in any piece but a link's. It's a new
   match, in which the earlier plays count as played. So replacing it asks first if it holds any play
   of a person's, even before a new card is played.
@@ -76,7 +78,8 @@ It's written in Stet, whose pages are experimental. It has been tried only in Ch
   piece is removed, its tab returns to the shelf. A browser has no lock on its storage, so two
   pieces that two tabs add within a few milliseconds could share a number. Both are kept.
 - No piece is dropped to make room. If a finished match can't be stored, the page says so, asks
-  before a new match replaces it, and tries again then and whenever the shelf changes.
+  before a new match replaces it, and tries again then and whenever the shelf changes. A change to
+  the shelf also saves it as finished, unless another tab has saved since.
 - A damaged piece is left out. Its number stays used, and its match stays in the record.
 - At 390 by 844, "Turn by turn" shows ten turns or more.
 

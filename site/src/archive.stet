@@ -3,6 +3,7 @@
 import storage
 
 import ./contest { Contest }
+import ./record
 import ./shelf { Entry, Piece, Receipt, Title }
 import ./shelf_text
 
@@ -10,7 +11,7 @@ live other_tabs = storage.watch(shelf_text.prefix, on.outside_change: read_again
 
 pub var entries = read_entries()
 pub live pieces = shelf.pieces_in(@entries)
-pub live scores = shelf.receipts_in(@entries).filter_map(receipt => receipt.score)
+pub live scores = record.one_for_each_match(shelf.receipts_in(@entries).filter_map(it => it.score))
 
 pub fn read_again() { @entries = read_entries() }
 

@@ -1,9 +1,12 @@
-import test_tabs { css, open_tab }
+import test_tabs { BrowserTab, css, open_tab }
 
+import ./notation
 import ./page_helpers {
   Listener, end_with, finished, on_turn_24, open_match, open_with_first_piece, read_record,
   read_shelf, remove_piece, try_from,
 }
+import ./shelf
+import ./shelf_text
 import ./speaker { Speaker }
 
 with test_tabs, Speaker = Listener {}
@@ -98,4 +101,36 @@ test "a match that's ended again is shelved, but only its first ending counts" {
   end_with(tab, "high F♯")
   expect read_shelf(tab) == ["Piece 2: You 36, Drip 36", "Piece 1: You 40, Drip 36"]
   expect read_record(tab) == [one_win]
+}
+
+// Stores an ending of the match on turn 24, as a tab does that knows of no other.
+fn store_ending(tab: BrowserTab, ending: Str, has_older_key: Bool) {
+  contest = notation.read("{on_turn_24}{ending}") else panic("it wasn't read")
+  entry = shelf.entry_for_match([], contest) else panic("it had no entry")
+  key = shelf_text.key_of(entry.receipt)
+  stored_key = if has_older_key { key.replace("/second/23", "") } else { key }
+  tab.store(:local, stored_key, shelf_text.value_of(entry.piece))
+}
+
+test "two endings that two tabs stored at once count once, but an older record stays as it was" {
+  tab = open_tab("/")
+  has_older_key = each(false, true)
+  for ending in ["1z", "3z"] { store_ending(tab, ending, has_older_key) }
+
+  // Nothing says which came first, so the one whose key sorts first counts, which is the draw.
+  (wins, best) = if has_older_key { ("1 win", 40) } else { ("0 wins", 36) }
+  expect read_shelf(tab).size == 2
+  expect read_record(tab) == ["Drip: {wins}, 0 losses, 1 draw, best {best}"]
+}
+
+test "a first ending still counts alone if its key is an older one, or its piece is damaged" {
+  tab = open_match(on_turn_24)
+  is_damaged = each(false, true)
+  store_ending(tab, "1z", not is_damaged)
+  for key in tab.stored_keys(:local) {
+    if is_damaged and key.starts_with("piece/") { tab.store(:local, key, "?") }
+  }
+
+  end_with(tab, "high F♯")
+  expect read_shelf(tab)[0] == "Piece 2: You 36, Drip 36" and read_record(tab) == [one_win]
 }

@@ -203,13 +203,15 @@ task shelve_when_over {
   if @contest is some(current) { _ = shelve_if_over(current) }
 }
 
-// Removing a piece may have made room.
-task shelve_once_there_is_room {
+// Removing a piece may have made room. A finished match has no next move to save it.
+task store_once_there_is_room {
   run while @is_unkept or @is_unsaved
   restart on archive.entries
 
   await waking.catch_up()
-  if @contest is some(current) { _ = shelve_if_over(current) }
+  current = copy @contest else return
+  if @is_unsaved and current.game.phase() == :over { _ = save(current) }
+  _ = shelve_if_over(current)
   follow_other_tab()
 }
 

@@ -28,7 +28,7 @@ pub data Piece {
 // An entry has no piece if that was removed, is damaged, or was on the shelf already.
 pub data Entry { receipt: Receipt, piece: Piece? }
 
-// This tells one match from another, and shows whether a stored one has been damaged.
+// This tells one ending from another, and shows whether a stored one has been damaged.
 pub fn fingerprint(transcript: Transcript, is_link: Bool) -> Text {
   codec.hex(sha256("{transcript.text()} {is_link}")[..10])
 }
@@ -113,7 +113,7 @@ spec fn are_all_different(pieces: [Piece]) -> Bool {
   }
 }
 
-// The receipts that make the record: one for each match, even if two tabs stored it at once.
+// The receipts that make the record: one for each ending, even if two tabs stored it at once.
 pub fn receipts_in(entries: [Entry]) -> List<Receipt> {
   claim every receipt in result {
     any entry in entries { entry.receipt == receipt }
@@ -147,13 +147,20 @@ pub fn has_receipt(entries: [Entry], contest: Contest) -> Bool {
   entries.any(entry => entry.receipt.fingerprint == wanted)
 }
 
+// An older score doesn't say which match it's from, but its piece does.
+fn is_counted(entries: [Entry], setup: Setup) -> Bool {
+  entries.any(
+    entry => entry.receipt.score is some(score)
+      and (score.setup == setup or entry.piece?.transcript.setup == setup)
+  )
+}
+
 // The entry to add for a match that has ended. It's none if the match has had one.
 pub fn entry_for_match(entries: [Entry], contest: Contest) -> Entry? {
   require contest.game.phase() == :over
   claim (result is none) == has_receipt(entries, contest)
   claim if result is some(entry) {
     has_receipt([entry], contest)
-      and entry.receipt.score == record.final_score(contest)
       and (entry.piece is none) == (find_piece(entries, Transcript.of(contest)) is not none)
   }
 
@@ -161,11 +168,14 @@ pub fn entry_for_match(entries: [Entry], contest: Contest) -> Entry? {
     result?.receipt == piece.receipt and not piece.is_link and is_new_piece(piece, contest, entries)
   }
 
-  // A match that's in the record already never adds to it again.
-  claim every earlier in entries {
-    if earlier.receipt.score is not none and earlier.piece?.transcript.setup == contest.setup {
-      result?.receipt.score is none
-    }
+  // A match's first ending adds its score to the record, and no later one adds anything.
+  spec has_ended_before = any earlier in entries {
+    earlier.receipt.score is some(score)
+      and (score.setup == contest.setup or earlier.piece?.transcript.setup == contest.setup)
+  }
+
+  claim if result is some(entry) {
+    entry.receipt.score == if has_ended_before { none } else { record.final_score(contest) }
   }
 
   if has_receipt(entries, contest) { return none }
@@ -174,7 +184,7 @@ pub fn entry_for_match(entries: [Entry], contest: Contest) -> Entry? {
   receipt = Receipt {
     number: first?.receipt.number else next_number(entries),
     fingerprint: fingerprint(transcript, false),
-    score: record.final_score(contest),
+    score: if is_counted(entries, contest.setup) { none } else { record.final_score(contest) },
   }
 
   if first is not none { return Entry { receipt, piece: none } }

@@ -2,6 +2,8 @@
 // a piece needs no room, and damage to one leaves its receipt whole.
 import json { Json }
 
+import ./contest { Setup }
+import ./game { Seat }
 import ./notation { Transcript }
 import ./opponent { Opponent }
 import ./record { FinalScore }
@@ -15,7 +17,9 @@ Stored is Json { is_saved = true }
 pub fn key_of(receipt: Receipt) -> Text {
   key = "{prefix}{receipt.number}/{receipt.fingerprint}"
   score = receipt.score else return key
-  "{key}/{score.opponent.name}/{score.own}/{score.rival}"
+  scored = "{key}/{score.opponent.name}/{score.own}/{score.rival}"
+  setup = score.setup else return scored
+  "{scored}/{setup.host.name}/{setup.seed}"
 }
 
 pub fn value_of(piece: Piece?) -> Text {
@@ -47,12 +51,19 @@ fn read_receipt(key: Str) -> Receipt? {
 }
 
 fn read_score(parts: [Str]) -> FinalScore? {
-  [name, own, rival] = parts else return none
+  [name, own, rival, ..] = parts else return none
+  opponent = try Opponent.from_name(name)
   FinalScore {
-    opponent: try Opponent.from_name(name),
+    opponent,
     own: try own.to_int(),
     rival: try rival.to_int(),
+    setup: read_setup(opponent, parts[3..]),
   }
+}
+
+fn read_setup(opponent: Opponent, parts: [Str]) -> Setup? {
+  [host, seed] = parts else return none
+  Setup { seed: try u32.of(try seed.to_int()), opponent, host: try Seat.from_name(host) }
 }
 
 fn read_piece(receipt: Receipt, value: Str) -> Piece? {

@@ -1,7 +1,9 @@
 import ./contest { Contest, Setup }
 import ./helpers { plain_match }
 
-const key = "piece/1/99d6a7fe8ec4d05a2bed/echo/16/34"
+// An earlier version of the page left the seat and the deal out of a key.
+const older_key = "piece/1/99d6a7fe8ec4d05a2bed/echo/16/34"
+const key = "{older_key}/first/7"
 
 const value = `{"played":"echo-first-7-0a0a0a0a0a0a0a0a0a0a0a0a0a0a0a0a0a0a0a0a0a0a0z0z","is_link":false,"title":""}`
 
@@ -9,6 +11,12 @@ test "an entry's text stays as it is, since people's shelves depend on it" {
   entry = shelf.entry_for_match([], plain_match("echo-first", 7)) else panic("it had no entry")
   expect key_of(entry.receipt) == key and value_of(entry.piece) == value
   expect read(key, value) == entry
+}
+
+test "an entry with an older key has its piece and its score, and keeps that key" {
+  entry = read(older_key, value) else panic("it wasn't read")
+  expect entry.receipt.score == FinalScore { opponent: :echo, own: 16, rival: 34, setup: none }
+  expect key_of(entry.receipt) == older_key and value_of(entry.piece) == value
 }
 
 test "a damaged piece is left out, even if its moves are still legal, and its receipt stays" {
