@@ -52,8 +52,10 @@ It's written in Stet, whose pages are experimental. It has been tried only in Ch
   brings nothing back. Pausing, seeking and leaving a screen let the echo die by itself. The switch
   makes no difference to a saved recording.
 - A phone that's held sideways shows the dial, every card, both scores and what to do without
-  scrolling. That layout is for any window that's wider than it's high, up to 1000 by 480. The strip
-  of notes and the key to the shapes are below.
+  scrolling. That layout is for any window that's wider than it's high, from 640 by 280 up to
+  1000 by 480. The strip of notes and the key to the shapes are below.
+- A card's pitch is in type of 14 pixels or more, and no hint covers it or its turns. That goes for
+  every sideways screen from 640 by 280 up, and every upright one from 320 wide.
 
 ### The shelf, the record and second tries
 

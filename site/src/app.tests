@@ -81,7 +81,7 @@ fn expect_whole_table(tab: BrowserTab, width: Int, height: Int) {
 
 test "a turn can be taken by touch on a phone that's held sideways, without scrolling" {
   set_time_limit(120s)
-  (width, height) = each((667, 375), (800, 380), (844, 390), (640, 360), (932, 430))
+  (width, height) = each((667, 375), (800, 380), (844, 390), (640, 360), (932, 430), (640, 280))
   tab = open_on_phone("echo-first-10-1a0a0b2c3c0a3a0a1b0b", width, height)
   expect_whole_table(tab, width, height)
   expect scores(tab) == ["12", "17"] and tab.count(css(".face")) == 11
@@ -97,7 +97,7 @@ test "a turn can be taken by touch on a phone that's held sideways, without scro
 
 test "a second try's label leaves a sideways phone the whole table" {
   set_time_limit(120s)
-  (width, height) = each((667, 375), (770, 360))
+  (width, height) = each((667, 375), (770, 360), (640, 280))
   tab = open_on_phone("{on_turn_13}-52", width, height)
   expect_whole_table(tab, width, height)
   expect tab.is_visible("Second try")
@@ -124,7 +124,8 @@ test "a sideways phone shows that a piece couldn't be kept, without scrolling" {
 
 test "a sideways phone shows the whole table at every step of a match" {
   set_time_limit(240s)
-  (rival, width, height) = each(("friend", 667, 375), ("undertow", 800, 380))
+  (rival, width, height) =
+    each(("friend", 667, 375), ("undertow", 800, 380), ("undertow", 640, 280))
   tab = open_on_phone("{rival}-first-23-", width, height)
   var rng = random.new(width)
   while not tab.is_visible("Play again") {

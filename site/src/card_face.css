@@ -36,7 +36,8 @@
 .turns b { font-size: 1.05rem }
 .register { font: italic 0.78rem/1 var(--font-heading) }
 
-svg { width: 100%; height: 100% }
+/* The pitch is drawn to this scale, so it has a least size. */
+svg { width: 100%; min-width: 32px; height: 100%; min-height: 32px }
 circle { fill: currentColor; opacity: 0.45 }
 circle.own { opacity: 1 }
 text {
@@ -64,21 +65,35 @@ text {
 
 @keyframes deal { from { opacity: 0; transform: translateY(-0.8rem) rotateY(70deg) } }
 
-@media (max-width: 760px) {
-  .register { display: none }
-  .turns b { font-size: 0.9rem }
-}
-
-/* These cards are too small to share with a hint, so it stands on the top edge. */
-@media (orientation: landscape) and (max-width: 1000px) and (max-height: 480px) {
-  .face { padding: 0.2rem 0.2rem 0.15rem }
-  .face:enabled[aria-pressed="true"] { translate: 0 -0.2rem }
-  .register { display: none }
-  .turns b { font-size: 0.9rem }
+/* These cards are small, so the pitch takes more of its dial, and a hint stands on the top edge. */
+@media (max-width: 1150px) {
+  text { font-size: 32px }
   .hint {
     inset: auto -0.2rem calc(100% - 0.15rem) auto;
     padding: 0 0.35rem;
     font-size: 0.78rem;
     line-height: 1;
   }
+}
+
+@media (max-width: 760px) {
+  .register { display: none }
+  .turns b { font-size: 0.9rem }
+}
+
+@media (orientation: landscape) and (max-width: 1000px) and (max-height: 480px) {
+  .face { padding: 0.2rem 0.2rem 0 }
+  .face:enabled[aria-pressed="true"] { translate: 0 -0.2rem }
+  .register { display: none }
+  .turns b { font-size: 0.9rem }
+}
+
+/* A card that's too low for its pitch to go under its turns has them side by side. */
+@media (orientation: landscape) and (max-width: 1000px) and (max-height: 320px) {
+  .face {
+    grid-template: minmax(0, 1fr) / auto minmax(0, 1fr);
+    align-items: center;
+    padding-inline: 0.1rem;
+  }
+  .turns b { display: block }
 }

@@ -45,3 +45,9 @@ h2 { margin: 0; color: var(--seat); font-size: 1.1rem }
   h2 { font-size: 0.9rem }
   .score { font-size: 1.8rem }
 }
+
+/* A name and its score have to be no higher than the cards beside them. */
+@media (orientation: landscape) and (max-width: 1000px) and (max-height: 320px) {
+  h2 { line-height: 1 }
+  .score { font-size: 1.35rem }
+}

@@ -51,6 +51,10 @@ with open_browser() as (browser, url), Tab(browser, url, ON_TURN_13) as tab:
     still = [{"name": "prefers-reduced-motion", "value": "reduce"}]
     browser.call("Emulation.setEmulatedMedia", features=still)
     browser.call("Emulation.setScrollbarsHidden", hidden=True)
+
+    # A touch screen has larger buttons, which leave the table less room.
+    browser.call("Emulation.setTouchEmulationEnabled", enabled=True)
+    browser.wait_for("matchMedia('(pointer: coarse)').matches", "a touch screen")
     assert len(tab.texts(".face text")) == 11 and "+4" in tab.texts(".hint")
     found = list(faults(tab, "at rest"))
     tab.press_keys("4")
