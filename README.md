@@ -51,6 +51,7 @@ It's written in Stet, whose pages are experimental. It has been tried only in Ch
 - Turning the sound off silences every tab within half a second, echo and all, and turning it on
   brings nothing back. Pausing, seeking and leaving a screen let the echo die by itself. The switch
   makes no difference to a saved recording.
+- Dragging "Position" is silent. A piece that was playing goes on from where it's let go.
 - A phone that's held sideways shows the dial, every card, both scores and what to do without
   scrolling. That layout is for any window that's wider than it's high, from 640 by 280 up to
   1000 by 480. The strip of notes and the key to the shapes are below.

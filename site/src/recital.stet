@@ -36,6 +36,8 @@ pub view Recital(
     run while @is_playing
     restart on @restart_count
 
+    // A drag is silent, and the piece goes on from wherever it ends.
+    await until not hold_slider.running
     for next in (@position else 0)..@bar_count {
       @position = next
       speaker.sound(music.shifted_bar(contest.game.played, next, @shift))
@@ -44,6 +46,13 @@ pub view Recital(
 
     @position = none
     @is_playing = false
+  }
+
+  // A menu that opens over the slider takes the pointer's release with it.
+  action hold_slider() {
+    skip if running
+
+    await Window.wait_for(["pointerup", "pointercancel", "contextmenu"])
   }
 
   fn seek(wanted: Size) {
@@ -88,6 +97,7 @@ pub view Recital(
           min="0"
           max={@bar_count - 1}
           value={@position else 0}
+          on.pointerdown={hold_slider()}
           on.input={seek(value)}
         />
       </div>

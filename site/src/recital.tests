@@ -87,6 +87,28 @@ test "a pause is silent, and the piece resumes from the bar that's been picked" 
   expect heard(:strike) == [0, 24, 21, 27] and tab.value("Position") == "6"
 }
 
+test "a drag is silent however long it's held, and the piece goes on from where it's let go" {
+  set_time_limit(120s)
+  tab = open_match("echo-first-{finished}")
+  is_playing = each(true, false)
+  if is_playing { tab.click("Hear the piece") }
+  before = heard(:strike).size
+  slider = tab.bounding_box("Position")
+  tab.point_at("Position", 8.0, slider.height / 2.0)
+  tab.pointer_down()
+  for bar in [5, 20, 3, 20] {
+    tab.point_at("Position", 8.0 + (slider.width - 16.0) * F64(bar) / 25.0, slider.height / 2.0)
+    wait(3s)
+  }
+
+  expect heard(:strike).size == before
+  tab.pointer_up()
+  if not is_playing { tab.click("Resume") }
+  expect tab.value("Position") == "20"
+  wait(8s)
+  expect heard(:strike)[before..] == [11, 18, 23, 26]
+}
+
 test "a press on the strip goes to that turn, or to the last bar if it's past the end" {
   set_time_limit(120s)
   tab = open_match("echo-first-{finished}")

@@ -50,7 +50,7 @@ pub WebAudio is Speaker {
   fn silence(self) { silence_rig() }
 }
 
-// Tones go through the fader, the room, the outlet and then the output. `hush` turns the fader down
+// Tones go through the fader, the room, the outlet and then the output. `hush` fades the fader out
 // and replaces it. `silence` does that to the outlet and all that feeds it, since a room can't be
 // emptied of its echo.
 data Rig {
@@ -114,25 +114,26 @@ fn drop_waiting_tones() {
 
 fn hush_rig() {
   if edit @rig is some(rig) {
-    rig.fader.gain.set_target_at_time(0, rig.context.current_time, 0.06)
+    fade_and_unplug(rig.context, rig.fader, 0.06)
     rig.fader = fader_into(rig.context, rig.room)
   }
 }
 
 fn silence_rig() {
   current = @rig else return
-  fade_and_unplug(current.context, current.outlet)
+  fade_and_unplug(current.context, current.outlet, 0.025)
   @rig = build_rig(current.context, current.impulse, current.output)
 }
 
-action fade_and_unplug(context: AudioContext, outlet: GainNode) {
+// The browser works on every tone that leads to the output, however far it's been turned down.
+action fade_and_unplug(context: AudioContext, fader: GainNode, time_constant: F64) {
   overlap if running
 
   // While the clock stands still, a fade would wait, and be heard when the sound resumes.
   if context.state == :running {
-    outlet.gain.set_target_at_time(0, context.current_time, 0.025)
+    fader.gain.set_target_at_time(0, context.current_time, time_constant)
     await sleep(400ms)
   }
 
-  outlet.disconnect()
+  fader.disconnect()
 }
