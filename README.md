@@ -81,8 +81,8 @@ It's written in Stet, whose pages are experimental. It has been tried only in Ch
   piece is removed, its tab returns to the shelf. A browser has no lock on its storage, so two
   pieces that two tabs add within a few milliseconds could share a number. Both are kept.
 - No piece is dropped to make room. If a finished match can't be stored, the page says so, asks
-  before a new match replaces it, and tries again then and whenever the shelf changes. A change to
-  the shelf also saves it as finished, unless another tab has saved since.
+  before a new match replaces it, and tries again then and whenever the shelf changes. Once it's
+  shelved, it's also saved as finished, unless another tab has saved since.
 - A damaged piece is left out. Its number stays used, and its match stays in the record.
 - At 390 by 844, "Turn by turn" shows ten turns or more.
 

@@ -7,13 +7,21 @@ import ./record
 import ./shelf { Entry, Piece, Receipt, Title }
 import ./shelf_text
 
-live other_tabs = storage.watch(shelf_text.prefix, on.outside_change: read_again())
+live other_tabs = storage.watch(shelf_text.prefix, on.outside_change: hear_other_tab())
 
 pub var entries = read_entries()
 pub live pieces = shelf.pieces_in(@entries)
 pub live scores = record.one_for_each_match(shelf.receipts_in(@entries).filter_map(it => it.score))
 
+// Whether the latest change was another tab's.
+pub var is_following = false
+
 pub fn read_again() { @entries = read_entries() }
+
+fn hear_other_tab() {
+  @is_following = true
+  read_again()
+}
 
 task catch_up_on_waking {
   loop {
@@ -37,6 +45,7 @@ fn store(entry: Entry) -> Bool {
 
   is_stored =
     Storage.set(:local, shelf_text.key_of(entry.receipt), shelf_text.value_of(entry.piece))
+  @is_following = false
   read_again()
   is_stored
 }

@@ -188,6 +188,7 @@ test "a piece that only one tab has is shelved before that tab follows another's
     other = open_tab("/")
     _ = read_shelf(other)
     remove_piece(other, "Piece 1")
+    wait(200ms)
   }
 
   expect saved_text(tab) == on_turn_13 and tab.is_visible("Turn 13 of 24")

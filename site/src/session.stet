@@ -24,6 +24,9 @@ const listening_time = 2s
 // tab makes them only if they're this late.
 const follower_delay = 1s
 
+// A tab that has changed the shelf may be storing more, which the others hear of within this time.
+const hearing_time = 200ms
+
 // The browser keeps one match, and every tab follows it. The slot writes it, and says if that
 // fails. But it then stops following other tabs, so this file does the reading.
 const slot_key = "match"
@@ -203,15 +206,18 @@ task shelve_when_over {
   if @contest is some(current) { _ = shelve_if_over(current) }
 }
 
-// Removing a piece may have made room. A finished match has no next move to save it.
+// Removing a piece may have made room. A finished match has no next move to save it, so that's done
+// here. It's shelved first, since another tab's save may take its place.
 task store_once_there_is_room {
   run while @is_unkept or @is_unsaved
   restart on archive.entries
 
-  await waking.catch_up()
-  current = copy @contest else return
-  if @is_unsaved and current.game.phase() == :over { _ = save(current) }
-  _ = shelve_if_over(current)
+  if archive.is_following { await waking.pause(hearing_time) } else { await waking.catch_up() }
+  if @contest is some(current) { _ = shelve_if_over(current) }
+  if @is_unsaved and not @is_unkept and @contest is some(ended) and ended.game.phase() == :over {
+    _ = save(ended)
+  }
+
   follow_other_tab()
 }
 
