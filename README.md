@@ -36,8 +36,7 @@ It's written in Stet, whose pages are experimental. It has been tried only in Ch
   you go second in your first match, and the lead then alternates.
 - Drip counts what it leaves you at half its worth, and always drafts the left card. Echo looks two
   turns ahead, and Undertow four. For a play, that includes the turn being played.
-- The browser keeps one match, and every tab follows it. Only beginning a new match replaces it,
-  though a browser that's killed may lose its last minute of moves.
+- The browser keeps one match, and every tab follows it. Only beginning a new match replaces it.
 - A new match asks first, if the kept one is unfinished and a person has played a card in it. That
   goes for a match that the browser couldn't save, too. The match waits for the answer, and keeping
   it changes nothing. If another tab changes the save, the question closes and nothing is replaced.
@@ -72,14 +71,13 @@ It's written in Stet, whose pages are experimental. It has been tried only in Ch
   and a link has no title or label in it.
 - The record counts each finished match against a computer once, even if its piece was kept from a
   link first, or has been removed. Second tries, links and matches with a friend never count.
-- If a match is ended twice, both pieces are shelved, and only the first ending that's stored counts.
-  A match is known by its deal, opponent and seats.
+- If a match is ended twice, both pieces are shelved, and only the first ending that's stored
+  counts. A match is known by its deal, opponent and seats.
 - A second try begins just before a play that a person made, in any piece but a link's. It's a new
   match, in which the earlier plays count as played. So replacing it asks first if it holds any play
   of a person's, even before a new card is played.
 - Every tab shows the same shelf and record, and a change in one undoes no other piece's. If an open
-  piece is removed, its tab returns to the shelf. A browser has no lock on its storage, so two
-  pieces that two tabs add within a few milliseconds could share a number. Both are kept.
+  piece is removed, its tab returns to the shelf.
 - No piece is dropped to make room. If a finished match can't be stored, the page says so, asks
   before a new match replaces it, and tries again then and whenever the shelf changes. Once it's
   shelved, it's also saved as finished, unless another tab has saved since.
@@ -101,6 +99,37 @@ It's written in Stet, whose pages are experimental. It has been tried only in Ch
 - Every piece opens "As played". Moving it changes nothing that's saved, shelved or sent, and
   nothing in another tab. The scores, the strip of notes and "Turn by turn" stay as played.
 
+## Limits
+
+Of tabs and storage:
+
+- A browser has no lock on its storage. If two tabs store within a few milliseconds, one's move may
+  be lost, two pieces may share a number, and either of two endings may be the one that counts.
+- Nothing tells a waking tab that it has heard everything, so its wait goes by the clock. It's too
+  short if the browser takes over 0.4 seconds. There's none for a press after a sleep of under 1.5
+  seconds, or for a computer's move that's under 0.25 seconds late.
+- A hidden tab whose timers are slowed to one a minute may make no computer's move until it's shown.
+- If there's room for a finished piece but not for its last moves, a reload shows the match
+  unfinished. It still counts once.
+- A match that was counted twice before this version stays so. One that ended before this version
+  can count again if it's ended again, and its piece was removed, damaged or first kept from a link.
+  A tab that still runs an older version doesn't see new pieces against a computer.
+- A tab that couldn't save "Sound" or "Hints" stops following those switches, so it may play on when
+  another turns the sound off.
+- A browser that's killed may lose its last minute of moves, pieces and results.
+- A damaged piece isn't shelved again, even if its match is still the saved one.
+- A match waits for a question only in the tab that asks. The computer may move in another, which
+  closes the question.
+- A title that's being typed is lost if another tab pushes its row to the next page.
+
+Of screens:
+
+- A window that's over 1000 wide or 480 high may need scrolling to show the whole table. At 280
+  wide, a piece's screen is too wide.
+- With forced colors, the strip has no notes, and some icons and shapes can hardly be seen.
+- The sound can't be turned off while "Turn by turn" is open.
+- A title can be one invisible character.
+
 ## What's proved
 
 These rules are proved for every input, unless the code stops with an error. Three gaps apply to all
@@ -109,8 +138,7 @@ of them:
 - **Screens.** That each screen uses the right rule, with the right turn, key and opponent, and
   shows its answer, is only tested.
 - **Storage and tabs.** The proofs cover what one tab holds. That the browser stores it and gives it
-  back, and that the tab has what other tabs have saved, are only tested. Once storage has been
-  full, tabs can disagree, and [REVIEWS.md](REVIEWS.md) has three bugs that follow.
+  back, and that the tab has what other tabs have saved, are only tested.
 - **What you hear.** The proofs cover which tones are asked for. Turning them into sound or a WAV
   file, and fading out what's already ringing, are only tested.
 
@@ -148,14 +176,17 @@ of them:
 - **The list.** It has each piece that was read from storage once, highest number first. A piece is
   read only if its deal and moves agree with the checksum that was stored with it.
 - **New pieces.** A new piece replays as the match that ended, and its number is higher than any
-  that the tab has read. A finished match isn't shelved twice, even if its piece has been removed.
+  that the tab has read. The same ending isn't shelved twice, even if its piece has been removed.
   That it's shelved as soon as it ends is only tested.
 - **Renaming and removing.** Renaming changes just that title, and can't bring a piece back. The
   rule for removing picks just that piece. That the page then leaves the other stored pieces alone
   is only tested.
-- **The record.** A finished match adds your score and the computer's. Matches with a friend, second
-  tries and links add nothing. The wins, losses, draws and best are those of the scores that are
-  counted. Each ending is counted once, but nothing proves that a match can end only once.
+- **The record.** A match's first ending adds your score and the computer's. Matches with a friend,
+  second tries and links add nothing. The wins, losses, draws and best are those of the scores that
+  are counted.
+- **A match counts once.** An ending adds nothing if the tab has read a score for its match, and of
+  several scores that name one match, one is counted. That a stored score still names its match when
+  it's read back is only tested.
 - Endings are told apart by an 80-bit checksum, and nothing proves that two can't share one.
 
 ### The music
@@ -173,9 +204,12 @@ of them:
 These also rest on Stet's experimental model of a page.
 
 - **Give up a match unasked.** A tab can't save over the unfinished match that it holds, if a person
-  has played in it, without a yes about that very match. It can only add moves. This doesn't protect
-  a match that only another tab holds. What the question says, and that it isn't asked needlessly,
-  are only tested.
+  has played in it, without a yes about that very match. It can only add moves. What the question
+  says, and that it isn't asked needlessly, are only tested.
+- **Save without looking.** A tab writes the match only after reading the stored text, and finding
+  the one that it last noted. Nothing is stored by a press or a timer that hasn't been through the
+  wait for a waking tab. That the wait comes late enough and lasts long enough, and that a tab shows
+  the match that it has noted, are only tested.
 - **Lose a piece unasked.** A tab can't save over the finished match that it holds, unless that has
   been shelved or someone has agreed to lose it. That doesn't mean that its piece is still there,
   as it may have been removed or damaged. "Remove" acts only after a yes about that piece.
@@ -212,14 +246,22 @@ These also rest on Stet's experimental model of a page.
   opening a piece shows "As played". The buttons work by keys, and by touch at three phone sizes.
 - In generated runs of two tabs, no person's move is lost except by giving up the match that was
   asked about.
-- In generated runs of two tabs that end matches, try again, keep links, rename, remove, reload and
-  sleep, both have the shelf and the record of a plain model. Full storage has tests of its own.
+- In generated runs of two tabs whose storage fills and empties, the save and both tables are those
+  of a plain model. site/test/full_storage.py does the like in storage that's really full.
+- site/test/sleeping_tab.py and waking_writes.py stop a tab's process before nine kinds of write,
+  and see that it undoes nothing when it wakes.
+- In generated runs of two tabs that end matches more than once, try again, keep links, rename,
+  remove, reload and sleep, both have the shelf and the record of a plain model.
 - Among 500 pieces, the oldest is opened, renamed and removed by keys, and by touch on a phone held
   either way. site/test/long_shelf.py checks that the built page opens that shelf within a second,
   and that a piece is kept once room is made in storage that's really full.
 - The notes fade however a match or a piece is left.
-- At five sideways sizes from 640 by 360 to 932 by 430, and through two whole matches, the table is
-  on the screen and no hint covers a card's pitch or turns. No real phone has been tried.
+- site/test/cut_short.py checks that at most a bar's tones are left half a second after dragging, or
+  many quick presses. site/slow/gaps_after_dragging.py counts the gaps in the sound after a drag. It
+  needs a quiet machine, so it's run by hand, as its first lines say.
+- At six sideways sizes from 640 by 280 to 932 by 430, and through three whole matches, the table is
+  on the screen and no hint covers a card's pitch or turns. site/test/card_sizes.py measures the
+  pitches on 173 screens. No real phone has been tried.
 - Saving, links, keys, touch, the playback's controls, who leads, and the page's words and shapes.
 
 ## What's checked as it runs
