@@ -1,5 +1,5 @@
 #!/usr/bin/env python3
-"""However many bars are cut short, half a second later the browser works on only the one that plays.
+"""However many bars are cut short, half a second later the browser works on only one.
 
 A tone costs as much when it's been turned down as when it's heard, and too many leave gaps in the
 sound. This counts tones and not gaps, since a busy machine makes those by itself.
@@ -11,7 +11,8 @@ from slider import POSITION, drag
 
 # `waves()` counts the oscillators that haven't stopped, and lead to the loudspeaker.
 COUNTER = """window.waves = (() => {
-  const [targets, unplugged, started] = [new Map(), new Map(), []];
+  const [targets, started] = [new Map(), []];
+  const after = node => targets.get(node) ?? [];
   const watch = (type, name, note) => {
     const method = type.prototype[name];
     type.prototype[name] = function (...given) {
@@ -19,12 +20,12 @@ COUNTER = """window.waves = (() => {
       return method.apply(this, given);
     };
   };
-  watch(AudioNode, 'connect', (node, next) => targets.set(node, [...targets.get(node) ?? [], next]));
-  watch(AudioNode, 'disconnect', node => unplugged.set(node, true));
+  watch(AudioNode, 'connect', (node, next) => targets.set(node, [...after(node), next]));
+  watch(AudioNode, 'disconnect', node => targets.delete(node));
   watch(OscillatorNode, 'stop', (node, end) => started.push({ node, end }));
-  const isHeard = node => node instanceof AudioDestinationNode
-    || !unplugged.has(node) && (targets.get(node) ?? []).some(isHeard);
-  return () => started.filter(it => it.end > it.node.context.currentTime && isHeard(it.node)).length;
+  const isHeard = node => node instanceof AudioDestinationNode || after(node).some(isHeard);
+  const isAtWork = ({ node, end }) => end > node.context.currentTime && isHeard(node);
+  return () => started.filter(isAtWork).length;
 })()"""
 
 # The timer runs in the page, so that a slow machine can't put it before the page's own.
@@ -33,9 +34,10 @@ COUNT_SOON = "window.counted = null; setTimeout(() => counted = [waves()], 500)"
 
 def hold_an_arrow_key(browser):
     browser.value(f"{POSITION}.focus()")
+    arrow = {"key": "ArrowRight", "windowsVirtualKeyCode": 39}
     for _ in range(20):
         for kind in ["rawKeyDown", "keyUp"]:
-            browser.call("Input.dispatchKeyEvent", type=kind, key="ArrowRight", windowsVirtualKeyCode=39)
+            browser.call("Input.dispatchKeyEvent", type=kind, **arrow)
         time.sleep(0.03)
 
 
