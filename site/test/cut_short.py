@@ -34,7 +34,7 @@ COUNT_SOON = "window.counted = null; setTimeout(() => counted = [waves()], 500)"
 
 def hold_an_arrow_key(browser):
     browser.value(f"{POSITION}.focus()")
-    arrow = {"key": "ArrowRight", "windowsVirtualKeyCode": 39}
+    arrow = {"key": "ArrowLeft", "windowsVirtualKeyCode": 37}
     for _ in range(20):
         for kind in ["rawKeyDown", "keyUp"]:
             browser.call("Input.dispatchKeyEvent", type=kind, **arrow)

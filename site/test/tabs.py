@@ -13,7 +13,7 @@ class Tab:
 
     def __init__(self, browser, url, match=None, piece_count=0, is_full=False):
         browser.open_tab()
-        self.browser, self.session = browser, browser.session
+        self.browser, self.session, self.url = browser, browser.session, url
         if match is None:
             browser.call("Page.navigate", url=url)
         else:
@@ -58,20 +58,25 @@ class Tab:
         return self.driver().value("({ ...localStorage, filler: undefined })")
 
     def reload(self):
-        self.driver().value("document.querySelector('main').remove(); location.reload()")
+        self.driver().value("document.querySelector('main').remove()")
+        self.driver().call("Page.navigate", url=self.url)
         self.wait_for("main h1")
 
     def store_and_reload(self, match):
         self.driver().value(f"localStorage.match = JSON.stringify('{match}')")
         self.reload()
 
+    # On a busy machine a tab may lose time, and then make the move a moment after its keys.
+    def move(self, row, keys):
+        self.wait_for(f"{row} .face:enabled")
+        self.press_keys(keys)
+        self.driver().wait_for(f"!document.querySelector('{row} .face:enabled')", "the move")
+
     def play_first_card(self):
-        self.wait_for(".cards:not(.market) .face:enabled")
-        self.press_keys("11")
+        self.move(".cards:not(.market)", "11")
 
     def draft_left_card(self):
-        self.wait_for(".market .face:enabled")
-        self.press_keys("a")
+        self.move(".market", "a")
 
     def take_turns(self, count):
         for _ in range(count):

@@ -83,6 +83,7 @@ def undoes_something(browser, url, match, prepare, change, key):
         sleeper.find_process()
         sleeper.store_and_reload(match)
         prepare(sleeper)
+        time.sleep(0.3)  # What it has already stored is then on its way to the other tab.
         with sleeper.suspended():
             wakes_at = time.monotonic() + 2.5
             with Tab(browser, url) as other:
