@@ -1,10 +1,10 @@
-import json
 import random
 import test_tabs { BrowserTab, css, open_blank_tab, open_tab, role, wait }
 
 import ./page_helpers {
-  Listener, end_with, finished, first_piece, on_turn_24, open_match, open_with_first_piece,
-  read_shelf, remove_piece, rename_piece, on_turn_13, questions, read_record, saved_text, try_from,
+  Listener, begin_against, end_with, finished, first_piece, hide_and_show, on_turn_13, on_turn_24,
+  open_match, open_with_first_piece, questions, read_record, read_shelf, remove_piece, rename_piece,
+  saved_text, store_match, try_from,
 }
 import ./speaker { Speaker }
 
@@ -153,10 +153,10 @@ test "a match that couldn't be stored is shelved once there's room, with no numb
 test "a saved match that couldn't be shelved is tried again before another tab's takes its place" {
   tab = open_with_first_piece()
   tab.set_storage_full(true)
-  tab.store(:local, "match", json.quote("{on_turn_24}1z"))
+  store_match(tab, "{on_turn_24}1z")
   expect says_unkept(tab)
   tab.set_storage_full(false)
-  tab.store(:local, "match", json.quote("echo-first-9-"))
+  store_match(tab, "echo-first-9-")
   expect read_shelf(tab) == ["Piece 2: You 40, Drip 36", first_piece]
 }
 
@@ -164,15 +164,14 @@ test "a tab whose save has failed doesn't replace a match that another has playe
   tab = end_with_storage_full()
   has_room = each(false, true)
   if has_room { tab.set_storage_full(false) }
-  tab.store(:local, "match", json.quote(on_turn_13))
+  store_match(tab, on_turn_13)
   if not has_room {
     expect says_unkept(tab)
     for label in ["Play again", "Give it up"] { tab.click(label) }
   }
 
   expect saved_text(tab) == on_turn_13 and tab.is_visible("Turn 13 of 24")
-  for label in ["New match", "Begin a new match"] { tab.click(label) }
-
+  begin_against(tab, "Echo")
   expect questions(tab) == ["Give up your match against Echo, on turn 13?"]
   tab.click("Give it up")
   expect tab.is_visible("Turn 1 of 24")
@@ -182,7 +181,7 @@ test "a piece that only one tab has is shelved before that tab follows another's
   tab = end_with_storage_full()
   has_room_first = each(false, true)
   if has_room_first { tab.set_storage_full(false) }
-  tab.store(:local, "match", json.quote(on_turn_13))
+  store_match(tab, on_turn_13)
   if not has_room_first {
     tab.set_storage_full(false)
     other = open_tab("/")
@@ -244,7 +243,7 @@ fn act(tab: BrowserTab, edit model: Model, deed: Deed, choice: Int) {
   match deed {
     :finish => {
       last_turn = on_turn_24.replace("drip", rival.lower_ascii())
-      tab.store(:local, "match", json.quote("{last_turn}{slot}"))
+      store_match(tab, "{last_turn}{slot}")
       tab.reload()
       wait(4s)
       if model.endings.has((rival, slot)) { return }
@@ -297,10 +296,7 @@ test "whatever two tabs do, awake or asleep, the shelf and the record are those 
       (missed, choice) = (Deed.all[rng.below(6)], rng.below(8))
       while_asleep(tab, other => act(other, edit model, missed, choice))
       act(tab, edit model, Deed.all[rng.below(2)], rng.below(8))
-      for either in tabs {
-        either.hide()
-        either.show()
-      }
+      for either in tabs { hide_and_show(either) }
     } else {
       act(tab, edit model, Deed.all[rng.below(6)], rng.below(8))
     }

@@ -5,8 +5,8 @@ import ./cards { Card }
 import ./game { Game, Move }
 import ./model { Cistern, printed_turns }
 import ./page_helpers {
-  Listener, between_friends, dial_on, face, open_match, play, read_dial, saved_match, scores,
-  take_turn,
+  Listener, begin_against, between_friends, dial_on, face, open_match, play, read_dial, saved_match,
+  scores, take_turn,
 }
 import ./speaker { Speaker }
 
@@ -89,8 +89,7 @@ test "the computer waits while the first screen is open, and a new match swaps t
   wait(1m)
   tab.click("Back to my match")
   expect tab.is_visible("Turn 1 of 24") and tab.count(css(".counter")) == 0
-  tab.click("New match")
-  tab.click("Begin a new match")
+  begin_against(tab, "Echo")
   wait(1m)
   expect tab.is_visible("Turn 1 of 24") and tab.count(css("#hand-first .face:enabled")) == 4
 }

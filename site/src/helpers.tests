@@ -13,7 +13,9 @@ pub fn cards_named(names: Str) -> List<Card> {
   names.split(',').list().map(name => card(name.trim()))
 }
 
-// A finished match in which each player always takes the first card.
+// The save of a finished match in which each player always takes the first card.
+pub fn plain_save(players: Str, seed: Int) -> Text { "{players}-{seed}-{"0a".repeat(22)}0z0z" }
+
 pub fn plain_match(players: Str, seed: Int) -> Contest {
-  notation.read("{players}-{seed}-{"0a".repeat(22)}0z0z") else panic("it wasn't read")
+  notation.read(plain_save(players, seed)) else panic("it wasn't read")
 }

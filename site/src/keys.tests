@@ -1,8 +1,7 @@
 import test_tabs { css, open_tab, wait }
 
-import ./notation
 import ./page_helpers {
-  Listener, between_friends, open_match, open_with_first_piece, saved_match, scores,
+  Listener, between_friends, open_match, open_with_first_piece, saved_text, scores,
 }
 import ./speaker { Speaker }
 
@@ -24,7 +23,7 @@ test "each key picks the card in its own place" {
   tab = open_match(between_friends)
   for key in [play, play, draft] { tab.press(key) }
 
-  expect notation.write(saved_match(tab)) == between_friends + moves
+  expect saved_text(tab) == between_friends + moves
 }
 
 test "Escape puts a card down, so that its key only lifts it again" {

@@ -2,9 +2,9 @@ import test_tabs { BrowserTab, css, open_blank_tab, open_tab, role, wait }
 
 import ./helpers { plain_match }
 import ./page_helpers {
-  Listener, end_with, finished, first_piece, heard, on_turn_13, on_turn_24, open_match,
-  open_with_first_piece, questions, read_shelf, remove_piece, rename_piece, saved_text, tab_to,
-  try_from, turns_to_try,
+  Listener, begin_against, end_with, finished, first_piece, heard, on_turn_13, on_turn_24,
+  open_match, open_with_first_piece, questions, read_shelf, remove_piece, rename_piece, saved_text,
+  tab_to, try_from, turns_to_try,
 }
 import ./shelf { Entry }
 import ./shelf_text
@@ -42,8 +42,8 @@ test "a match that ends with two tabs open is shelved once, above the older piec
 
 test "a match that's given up isn't shelved" {
   tab = open_match(on_turn_13)
-  for label in ["New match", "Begin a new match", "Give it up"] { tab.click(label) }
-
+  begin_against(tab, "Echo")
+  tab.click("Give it up")
   expect read_shelf(tab).is_empty()
 }
 

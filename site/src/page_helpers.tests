@@ -23,10 +23,15 @@ pub const on_turn_13 = "echo-first-10-1a0a0b2c3c0a3a0a1b0b1b2a"
 // It's your turn, with 35 to Drip's 36. Middle B flat wins, and high F sharp draws.
 pub const on_turn_24 = "drip-second-23-1a0b0a2b0a2a1a3a2a3c0a2c3a1c1a0b1a0a0a3a3a1b3z"
 
+// Saves a match as another tab would. A tab that's asleep isn't told of it.
+pub fn store_match(tab: BrowserTab, save: Str, is_told: Bool = true) {
+  tab.store(:local, "match", json.quote(save), is_heard: is_told)
+}
+
 // Opens the page on a match that was saved in this notation.
-pub fn open_match(notation: Str) -> BrowserTab {
+pub fn open_match(save: Str) -> BrowserTab {
   tab = open_tab("/")
-  tab.store(:local, "match", json.quote(notation))
+  store_match(tab, save)
   tab.reload()
   tab
 }
@@ -46,6 +51,18 @@ pub fn tab_to(tab: BrowserTab, target: Str) {
   }
 
   expect tab.is_focused(target)
+}
+
+pub fn hide_and_show(tab: BrowserTab) {
+  tab.hide()
+  tab.show()
+}
+
+// Leaves an unfinished match for a new one, as far as any question.
+pub fn begin_against(tab: BrowserTab, opponent: Str) {
+  tab.click("New match")
+  tab.click(opponent)
+  tab.click("Begin a new match")
 }
 
 pub fn questions(tab: BrowserTab) -> List<Text> { tab.texts(css("dialog.confirm h2")) }

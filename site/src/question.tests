@@ -2,18 +2,12 @@ import json
 import test_tabs { BrowserTab, css, open_tab, wait }
 
 import ./page_helpers {
-  Listener, all_but_the_last_turn, between_friends, finished, on_turn_13, open_match, play,
-  questions, read_dial, saved_match, saved_text, scores,
+  Listener, all_but_the_last_turn, begin_against, between_friends, finished, on_turn_13, open_match,
+  play, questions, read_dial, saved_match, saved_text, scores, store_match,
 }
 import ./speaker { Speaker }
 
 with test_tabs, Speaker = Listener {}
-
-fn begin_against(tab: BrowserTab, opponent: Str) {
-  tab.click("New match")
-  tab.click(opponent)
-  tab.click("Begin a new match")
-}
 
 test "Enter and Escape both keep the match, and giving it up then begins the one that was chosen" {
   tab = open_match(on_turn_13)
@@ -89,7 +83,7 @@ test "the question closes when the save is replaced, damaged or erased" {
 test "giving up replaces nothing if the tab has slept through a move since it asked" {
   tab = open_match(on_turn_13)
   begin_against(tab, "Undertow")
-  tab.store(:local, "match", json.quote(on_turn_13 + "3"), is_heard: false)
+  store_match(tab, on_turn_13 + "3", is_told: false)
   tab.click("Give it up")
   expect questions(tab).is_empty() and saved_text(tab) == on_turn_13 + "3"
   tab.click("Back to my match")
@@ -100,7 +94,7 @@ test "a tab that has slept asks about the match that's saved now, which waits fo
   tab = open_match("drip-second-{finished}")
   (leave, begin) = each((false, "Play again"), (true, "Begin"))
   if leave { tab.click("New match") }
-  tab.store(:local, "match", json.quote(on_turn_13 + "3c"), is_heard: false)
+  store_match(tab, on_turn_13 + "3c", is_told: false)
   tab.click(begin)
   wait(10s)
   expect questions(tab) == ["Give up your match against Echo, on turn 14?"]

@@ -1,13 +1,12 @@
-import json
 import test_tabs { BrowserTab, css, open_tab, wait }
 
 import ./game { Game }
-import ./helpers { plain_match }
+import ./helpers { plain_save }
 import ./notation
 import ./opponent { Opponent }
 import ./page_helpers {
   Listener, all_but_the_last_turn, dial_on, finished, heard, move_piece, open_match, play,
-  read_dial, read_key, saved_match, scores,
+  read_dial, read_key, saved_match, scores, store_match,
 }
 import ./speaker { Speaker }
 
@@ -336,7 +335,6 @@ test "each tab has its own key, and a piece opens as played every time" {
 test "a piece that takes this one's place from another tab opens as played" {
   tab = open_match("echo-first-{finished}")
   tab.click("Higher")
-  next = plain_match("echo-first", each(10, 11))
-  tab.store(:local, "match", json.quote(notation.write(next)))
+  store_match(tab, plain_save("echo-first", each(10, 11)))
   expect read_key(tab) == "As played" and not tab.is_visible("Echo wins by 14")
 }

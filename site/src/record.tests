@@ -1,5 +1,6 @@
 import test_tabs { BrowserTab, css, open_tab }
 
+import ./helpers { plain_save }
 import ./notation
 import ./page_helpers {
   Listener, end_with, finished, on_turn_24, open_match, open_with_first_piece, read_record,
@@ -34,7 +35,7 @@ test "a win or a draw counts once in both of the tabs that saw it" {
 }
 
 test "the best score is the highest of one's own, even below zero" {
-  tab = open_match("drip-second-1-{"0a".repeat(22)}0z0z")
+  tab = open_match(plain_save("drip-second", 1))
   expect read_record(tab) == ["Drip: 0 wins, 1 loss, 0 draws, best −10"]
   for saved in ["drip-second-{finished}", "drip-first-{finished}", "{on_turn_24}1z"] {
     open_match(saved).close()
@@ -44,7 +45,7 @@ test "the best score is the highest of one's own, even below zero" {
 }
 
 test "a friend, a link and a second try never count, and removing a piece changes nothing" {
-  open_match("friend-first-1-{"0a".repeat(22)}0z0z").close()
+  open_match(plain_save("friend-first", 1)).close()
   tab = open_with_first_piece()
   tab.click("Turn by turn")
   try_from(tab, 23)
@@ -69,9 +70,8 @@ test "a match counts though its piece was kept from a link first" {
 }
 
 test "a match that's shelved once there's room is saved as finished, and a second try doesn't count" {
-  for seed in 1..=8 {
-    open_match("friend-first-{seed}-{"0a".repeat(22)}0z0z").close()
-  }
+  set_time_limit(120s)
+  for seed in 1..=8 { open_match(plain_save("friend-first", seed)).close() }
 
   tab = open_match(on_turn_24)
   tab.set_storage_full(true)

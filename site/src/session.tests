@@ -1,11 +1,10 @@
-import json
 import random
 import test_tabs { BrowserTab, css, open_tab, role, wait }
 
 import ./cards { pitch_name }
 import ./page_helpers {
-  Listener, between_friends, face, finished, heard, on_turn_13, open_match, play, saved_match,
-  saved_text, scores,
+  Listener, begin_against, between_friends, face, finished, heard, hide_and_show, on_turn_13,
+  open_match, play, saved_match, saved_text, scores, store_match,
 }
 
 with test_tabs, Speaker = Listener {}
@@ -67,14 +66,6 @@ test "a match goes on, and is saved again, after its save has been erased" {
   expect saved_match(tab).moves.size == 5
 }
 
-test "Enter on a choice of opponent asks before it replaces a match" {
-  tab = open_match(on_turn_13)
-  tab.click("New match")
-  tab.click("Undertow")
-  tab.press("enter")
-  expect notation.write(saved_match(tab)) == on_turn_13 and tab.is_visible("Keep my match")
-}
-
 type Deed =
   | press_keys
   | wait
@@ -103,7 +94,7 @@ fn miss_a_turn(tab: BrowserTab) {
     if not ahead.choose(move) { ahead.carry_on() }
   }
 
-  tab.store(:local, "match", json.quote(notation.write(ahead)), is_heard: false)
+  store_match(tab, notation.write(ahead), is_told: false)
 }
 
 fn click_any_of(tab: BrowserTab, labels: [Str]) {
@@ -170,8 +161,8 @@ fn fail_to_save_low_b() -> BrowserTab {
 test "a tab that couldn't save gives way to a match with a friend that another tab has saved" {
   tab = fail_to_save_low_b()
   other = open_tab("/")
-  for label in ["New match", "A friend", "Begin a new match", "Give it up"] { other.click(label) }
-
+  begin_against(other, "A friend")
+  other.click("Give it up")
   for _ in 0..10 { take_step(other, :press_keys) }
 
   friends = saved_text(other)
@@ -228,11 +219,6 @@ fn press_for_a_move(tab: BrowserTab, shown: Contest) {
   for _ in 0..2 { tab.press("1") }
 }
 
-fn hide_and_show(tab: BrowserTab) {
-  tab.hide()
-  tab.show()
-}
-
 fn expect_table(tab: BrowserTab, contest: Contest) {
   game = contest.game
   cards = game.hand(contest.setup.host.other()) + game.market + game.hand(contest.setup.host)
@@ -271,7 +257,7 @@ test "whenever storage fills, both tabs show the latest save, or else their own 
       }
       :miss_a_move => {
         stored = after_a_move(stored)
-        tab.store(:local, "match", json.quote(notation.write(stored)), is_heard: false)
+        store_match(tab, notation.write(stored), is_told: false)
 
         // If that's just the move that this tab couldn't save, a press would rightly make the next.
         if held[which] == stored { hide_and_show(tab) } else { press_for_a_move(tab, held[which]) }

@@ -1,9 +1,8 @@
-import json
 import test_tabs { BrowserTab, css, wait }
 
 import ./page_helpers {
   Listener, all_but_the_last_turn, between_friends, face, finished, heard, open_match, play,
-  take_turn,
+  store_match, take_turn,
 }
 
 test "a card is heard softly when it's lifted, and struck once when it's played"
@@ -119,7 +118,7 @@ fn leave(tab: BrowserTab, way: Way) {
     :link => tab.visit("/#piece-friend-second-{finished}")
     :broken_link => tab.visit("/#piece-")
     :back => tab.back()
-    :other_tab => tab.store(:local, "match", json.quote("friend-first-23-"))
+    :other_tab => store_match(tab, "friend-first-23-")
   }
 }
 

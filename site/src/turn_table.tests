@@ -1,5 +1,6 @@
 import test_tabs { BrowserTab, css, open_tab, wait }
 
+import ./helpers { plain_save }
 import ./page_helpers {
   Listener, face, finished, heard, open_match, play, read_dial, saved_match, scores, take_turn,
   try_from, turns_to_try,
@@ -23,7 +24,7 @@ test "the table has every turn, with its player's running total" {
 }
 
 test "a total below zero is shown as one, in the result and in the table" {
-  tab = open_match("friend-first-1-{"0a".repeat(22)}0z0z")
+  tab = open_match(plain_save("friend-first", 1))
   expect tab.is_visible("Amber wins by 18") and tab.texts(css(".score")) == ["8", "−10"]
   tab.resize(1280, 800)
   tab.click("Turn by turn")
@@ -32,7 +33,7 @@ test "a total below zero is shown as one, in the result and in the table" {
 
 test "an upright phone shows ten turns or more, with nothing cut off" {
   set_time_limit(120s)
-  tab = open_match(each("undertow-first-{finished}", "friend-first-1-{"0a".repeat(22)}0z0z"))
+  tab = open_match(each("undertow-first-{finished}", plain_save("friend-first", 1)))
   tab.resize(390, 844)
   tab.click("Turn by turn")
   frame = tab.bounding_box(css("dialog"))
