@@ -1,5 +1,5 @@
 import json
-import test_tabs { BrowserTab, css, open_tab, role, wait }
+import test_tabs { BoundingBox, BrowserTab, css, open_blank_tab, open_tab, role, wait }
 
 import ./cards { Card, pitch_name }
 import ./contest { Contest }
@@ -34,6 +34,24 @@ pub fn open_match(save: Str) -> BrowserTab {
   store_match(tab, save)
   tab.reload()
   tab
+}
+
+// Opens a match on a touch screen of this size. Cards are measured at rest, so nothing is animated.
+pub fn open_on_phone(saved: Str, width: Int, height: Int) -> BrowserTab {
+  _ = open_match(saved)
+  tab = open_blank_tab()
+  tab.add_touch_screen()
+  tab.set_reduced_motion(true)
+  tab.resize(width, height)
+  tab.visit("/")
+  tab
+}
+
+pub fn is_inside(inner: BoundingBox, outer: BoundingBox) -> Bool {
+  outer.x <= inner.x
+    and inner.x + inner.width <= outer.x + outer.width
+    and outer.y <= inner.y
+    and inner.y + inner.height <= outer.y + outer.height
 }
 
 // The match that the browser has kept.

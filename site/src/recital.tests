@@ -1,12 +1,12 @@
-import test_tabs { BrowserTab, css, open_tab, wait }
+import test_tabs { BoundingBox, BrowserTab, css, open_tab, wait }
 
 import ./game { Game }
 import ./helpers { plain_save }
 import ./notation
 import ./opponent { Opponent }
 import ./page_helpers {
-  Listener, all_but_the_last_turn, dial_on, finished, heard, move_piece, open_match, play,
-  read_dial, read_key, saved_match, scores, store_match,
+  Listener, all_but_the_last_turn, dial_on, finished, heard, is_inside, move_piece, open_match,
+  open_on_phone, play, read_dial, read_key, saved_match, scores, store_match, tab_to,
 }
 import ./speaker { Speaker }
 
@@ -337,4 +337,54 @@ test "a piece that takes this one's place from another tab opens as played" {
   tab.click("Higher")
   store_match(tab, plain_save("echo-first", each(10, 11)))
   expect read_key(tab) == "As played" and not tab.is_visible("Echo wins by 14")
+}
+
+// Moves the match's link up a half step, and then Piece 1. `choose` presses a control.
+fn move_a_link_and_a_piece(tab: BrowserTab, choose: fn(Str)) {
+  tab.visit("/#piece-echo-first-{finished}")
+  for way_in in [List<Text>(), ["Make your own", "My pieces", "Piece 1"]] {
+    for target in way_in { choose(target) }
+
+    for target in ["Lower", "Higher", "Higher"] { choose(target) }
+
+    expect read_key(tab) == "+1" and not tab.overflows_horizontally(css("html"))
+    expect read_dial(tab) == ["D", "5", "F", "1", "G", "2", "A", "3", "B♭", "1"]
+  }
+}
+
+test "a link and a shelved piece can be moved by keys" {
+  set_time_limit(120s)
+  tab = open_match("echo-first-{finished}")
+  tab.resize(1280, 720)
+  key = each("enter", "space")
+  move_a_link_and_a_piece(tab, target => {
+    tab_to(tab, target)
+    tab.press(key)
+  })
+
+  // Presses past the limit do nothing, and the way back is still one step away.
+  for _ in 0..7 { tab.press(key) }
+
+  expect read_key(tab) == "+6" and tab.is_visible("Hear the piece")
+  tab.press("shift+tab")
+  expect tab.is_focused("Lower")
+  for _ in 0..14 { tab.press(key) }
+
+  tab.press("tab")
+  expect read_key(tab) == "−6" and tab.is_focused("Higher")
+  expect tab.bounding_box(css("html")).height <= 720.0
+}
+
+test "a link and a shelved piece can be moved by touch, on a phone held either way" {
+  set_time_limit(120s)
+  (width, height) = each((390, 844), (667, 375), (844, 390))
+  tab = open_on_phone("echo-first-{finished}", width, height)
+  move_a_link_and_a_piece(tab, target => tab.tap(target))
+
+  // The whole dial is on the screen with the buttons, which stay put under a finger.
+  screen = BoundingBox { x: 0.0, y: 0.0, width: F64(width), height: F64(height) }
+  parts = tab.bounding_boxes(css(".dial, .key button"))
+  expect parts.all(part => is_inside(part, screen))
+  tab.tap("Lower")
+  expect read_key(tab) == "As played" and tab.bounding_boxes(css(".dial, .key button")) == parts
 }

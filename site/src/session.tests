@@ -4,7 +4,7 @@ import test_tabs { BrowserTab, css, open_tab, role, wait }
 import ./cards { pitch_name }
 import ./page_helpers {
   Listener, begin_against, between_friends, face, finished, heard, hide_and_show, on_turn_13,
-  open_match, play, saved_match, saved_text, scores, store_match,
+  open_match, play, saved_match, saved_text, scores, store_match, take_turn,
 }
 
 with test_tabs, Speaker = Listener {}
@@ -146,6 +146,15 @@ test "whatever two tabs do, a person's move is lost only by giving up the match 
       expect after.setup == before.setup and after.moves.starts_with(before.moves)
     }
   }
+}
+
+test "the match goes on when nothing can be saved" {
+  tab = open_match(between_friends + "0c3b")
+  tab.set_storage_full(true)
+  take_turn(tab, "low C", "high A♭")
+  expect scores(tab) == ["4", "0"]
+  play(tab, "middle E")
+  expect scores(tab) == ["4", "2"]
 }
 
 // Gives a tab that has played low B on turn 13, and couldn't save it.
