@@ -86,17 +86,23 @@ test "a pause is silent, and the piece resumes from the bar that's been picked" 
   expect heard(:strike) == [0, 24, 21, 27] and tab.value("Position") == "6"
 }
 
+// Where the slider's thumb, which is 16 pixels wide, stands in one of the piece's 26 bars.
+fn point_on_slider(tab: BrowserTab, bar: Int) -> (F64, F64) {
+  slider = tab.bounding_box("Position")
+  (8.0 + (slider.width - 16.0) * F64(bar) / 25.0, slider.height / 2.0)
+}
+
 test "a drag is silent however long it's held, and the piece goes on from where it's let go" {
   set_time_limit(120s)
   tab = open_match("echo-first-{finished}")
   is_playing = each(true, false)
   if is_playing { tab.click("Hear the piece") }
   before = heard(:strike).size
-  slider = tab.bounding_box("Position")
-  tab.point_at("Position", 8.0, slider.height / 2.0)
+  (x, y) = point_on_slider(tab, 0)
+  tab.point_at("Position", x, y)
   tab.pointer_down()
   for bar in [5, 20, 3, 20] {
-    tab.point_at("Position", 8.0 + (slider.width - 16.0) * F64(bar) / 25.0, slider.height / 2.0)
+    tab.point_at("Position", point_on_slider(tab, bar).0, y)
     wait(3s)
   }
 
@@ -106,6 +112,22 @@ test "a drag is silent however long it's held, and the piece goes on from where 
   expect tab.value("Position") == "20"
   wait(8s)
   expect heard(:strike)[before..] == [11, 18, 23, 26]
+}
+
+test "a finger that holds the slider still keeps the piece silent on that turn" {
+  set_time_limit(120s)
+  tab = open_on_phone("echo-first-{finished}", 390, 844)
+  tab.tap("Hear the piece")
+  (x, y) = point_on_slider(tab, 0)
+  tab.finger_down("Position", x, y)
+  for bar in [5, 12, 20] { tab.finger_move("Position", point_on_slider(tab, bar).0, y) }
+
+  wait(5s)
+  expect tab.texts(css(".player .caption"))[0].starts_with("Turn 21. ") and tab.is_visible("Pause")
+  expect heard(:strike) == [0]
+  tab.finger_up()
+  wait(8s)
+  expect heard(:strike) == [0, 11, 18, 23, 26]
 }
 
 test "a press on the strip goes to that turn, or to the last bar if it's past the end" {

@@ -1,10 +1,10 @@
-import test_tabs { BrowserTab, css, open_tab }
+import test_tabs { BrowserTab, css, open_blank_tab, open_tab }
 
 import ./helpers { plain_save }
 import ./notation
 import ./page_helpers {
-  Listener, end_with, finished, on_turn_24, open_match, open_with_first_piece, read_record,
-  read_shelf, remove_piece, try_from,
+  Listener, end_with, finished, first_piece, on_turn_24, open_match, open_with_first_piece,
+  read_record, read_shelf, remove_piece, rename_piece, store_match, try_from,
 }
 import ./shelf
 import ./shelf_text
@@ -133,4 +133,43 @@ test "a first ending still counts alone if its key is an older one, or its piece
 
   end_with(tab, "high F♯")
   expect read_shelf(tab)[0] == "Piece 2: You 36, Drip 36" and read_record(tab) == [one_win]
+}
+
+// Stores the finished match against Echo, untitled, under a key that names no seat or deal.
+fn store_older_entry(tab: BrowserTab, number: Int) -> Text {
+  key = "piece/{number}/b13e33cf96d434c2d033/echo/35/49"
+  tab.store(:local, key, `{"played":"echo-first-` + finished + `","is_link":false,"title":""}`)
+  key
+}
+
+fn shelf_keys(tab: BrowserTab) -> List<Text> {
+  tab.stored_keys(:local).filter(key => key.starts_with("piece/"))
+}
+
+test "a saved match with an older entry counts once, and keeps that key through every change" {
+  tab = open_blank_tab()
+  keys: List<Text> = [store_older_entry(tab, 1)]
+  store_match(tab, "echo-first-{finished}")
+  tab.visit("/")
+  expect read_record(tab) == [one_loss] and read_shelf(tab) == [first_piece]
+  expect shelf_keys(tab) == keys
+  rename_piece(tab, "Piece 1", "Rain")
+  tab.reload()
+  expect read_shelf(tab) == ["Rain: You 35, Echo 49"] and shelf_keys(tab) == keys
+  remove_piece(tab, "Rain")
+  tab.reload()
+  expect read_shelf(tab).is_empty() and read_record(tab) == [one_loss] and shelf_keys(tab) == keys
+}
+
+test "an older entry that was stored twice is one piece and one score, and uses up both numbers" {
+  tab = open_blank_tab()
+  for number in [1, 2] { _ = store_older_entry(tab, number) }
+
+  tab.visit("/")
+  expect read_record(tab) == [one_loss] and read_shelf(tab) == [first_piece]
+  remove_piece(tab, "Piece 1")
+  expect read_shelf(tab).is_empty()
+  tab.visit("/#piece-echo-first-{finished}")
+  tab.click("Keep this piece")
+  expect tab.is_visible("It’s in My pieces, as “Piece 3”.") and read_record(tab) == [one_loss]
 }

@@ -75,6 +75,18 @@ test "a second try takes up the match just before the play, and says what it is"
   expect tab.has_text(css(".news"), "Echo played high F♯") and scores(tab) == ["13", "20"]
 }
 
+test "in a sorted table, a second try begins on the turn of its own row" {
+  tab = open_match("echo-first-{finished}")
+  tab.resize(1280, 800)
+  for label in ["Turn by turn", "Points", "Points"] { tab.click(label) }
+
+  expect tab.texts(css("tbody td:first-child"))[..4] == ["10", "14", "7", "18"]
+  expect turns_to_try(tab)[0] == "7"
+  tab.click(css("tbody tr:nth-of-type(3) .try"))
+  expect tab.is_visible("Second try") and tab.is_visible("Turn 7 of 24")
+  expect scores(tab) == ["5", "6"] and hand(tab) == ["low B", "middle A♭", "high A♭", "high E♭"]
+}
+
 fn hand(tab: BrowserTab) -> List<Text> {
   pitches = tab.texts(css("#hand-first .face svg"))
   registers = tab.texts(css("#hand-first .register"))
