@@ -1,7 +1,8 @@
 #!/usr/bin/env python3
 """Measures the type on the built page's cards, which are drawn to scale, on many screens."""
-from listening import ON_TURN_13, open_browser
-from tabs import Tab
+from browser import open_browser
+from saves import ON_TURN_13
+from tab import Tab
 
 # These have both sides of each size at which the layout changes.
 WIDTHS = [640, 667, 760, 761, 800, 844, 932, 1000, 1001, 1150, 1151, 1366]
@@ -42,19 +43,19 @@ JUDGE = """(() => {
 def faults(tab, moment):
     for width, height in SCREENS:
         metrics = {"width": width, "height": height, "deviceScaleFactor": 1, "mobile": False}
-        tab.driver().call("Emulation.setDeviceMetricsOverride", **metrics)
-        if fault := tab.driver().value(JUDGE):
+        tab.call("Emulation.setDeviceMetricsOverride", **metrics)
+        if fault := tab.evaluate(JUDGE):
             yield f"{width} by {height}, {moment}: {fault}"
 
 
-with open_browser() as (browser, url), Tab(browser, url, ON_TURN_13) as tab:
+with open_browser() as browser, Tab(browser, ON_TURN_13) as tab:
     still = [{"name": "prefers-reduced-motion", "value": "reduce"}]
-    browser.call("Emulation.setEmulatedMedia", features=still)
-    browser.call("Emulation.setScrollbarsHidden", hidden=True)
+    tab.call("Emulation.setEmulatedMedia", features=still)
+    tab.call("Emulation.setScrollbarsHidden", hidden=True)
 
     # A touch screen has larger buttons, which leave the table less room.
-    browser.call("Emulation.setTouchEmulationEnabled", enabled=True)
-    browser.wait_for("matchMedia('(pointer: coarse)').matches", "a touch screen")
+    tab.call("Emulation.setTouchEmulationEnabled", enabled=True)
+    tab.wait_until("matchMedia('(pointer: coarse)').matches", "a touch screen")
     assert len(tab.texts(".face text")) == 11 and "+4" in tab.texts(".hint")
     found = list(faults(tab, "at rest"))
     tab.press_keys("4")

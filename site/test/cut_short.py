@@ -6,8 +6,10 @@ sound. This counts tones and not gaps, since a busy machine makes those by itsel
 """
 import time
 
-from listening import FINISHED, open_browser, open_match
-from slider import POSITION, drag
+from browser import open_browser
+from controls import HIGHER, LOWER, PLAY_OR_PAUSE, POSITION, STRIP, element
+from listening import ListeningTab
+from saves import FINISHED
 
 # `waves()` counts the oscillators that haven't stopped, and lead to the loudspeaker.
 COUNTER = """window.waves = (() => {
@@ -32,46 +34,46 @@ COUNTER = """window.waves = (() => {
 COUNT_SOON = "window.counted = null; setTimeout(() => counted = [waves()], 500)"
 
 
-def hold_an_arrow_key(browser):
-    browser.value(f"{POSITION}.focus()")
+def hold_an_arrow_key(tab):
+    tab.evaluate(f"{element(POSITION)}.focus()")
     arrow = {"key": "ArrowLeft", "windowsVirtualKeyCode": 37}
     for _ in range(20):
         for kind in ["rawKeyDown", "keyUp"]:
-            browser.call("Input.dispatchKeyEvent", type=kind, **arrow)
+            tab.call("Input.dispatchKeyEvent", type=kind, **arrow)
         time.sleep(0.03)
 
 
 def press_often(*selectors):
-    def press(browser):
+    def press(tab):
         for selector in selectors * 8:
-            browser.press(selector)
+            tab.press(selector)
 
     return press
 
 
 WAYS = {
-    "dragging": lambda browser: drag(browser, 3),
+    "dragging": lambda tab: tab.drag_position(3),
     "an arrow key": hold_an_arrow_key,
-    "the strip": press_often(".roll"),
-    "pausing": press_often(".transport button"),
-    "changing the key": press_often(".key button:first-of-type", ".key button:last-of-type"),
+    "the strip": press_often(STRIP),
+    "pausing": press_often(PLAY_OR_PAUSE),
+    "changing the key": press_often(LOWER, HIGHER),
 }
 
 
-def waves_after(browser, url, way):
-    open_match(browser, url, FINISHED)
-    browser.press(".roll")
-    browser.press(".transport button")
-    browser.wait_for("waves() > 0", "the piece to play")
-    way(browser)
-    browser.value(COUNT_SOON)
-    return browser.wait_for("counted", "half a second to pass")[0]
+def waves_after(tab, way):
+    tab.open_match(FINISHED)
+    tab.press(STRIP)
+    tab.press(PLAY_OR_PAUSE)
+    tab.wait_until("waves() > 0", "the piece to play")
+    way(tab)
+    tab.evaluate(COUNT_SOON)
+    return tab.wait_until("counted", "half a second to pass")[0]
 
 
 # A bar has a strike of 5 waves, up to 7 hums of 2, 6 answers of 3 and 5 glints of 2.
 MOST_IN_A_BAR = 5 + 7 * 2 + 6 * 3 + 5 * 2
 
-with open_browser() as (browser, url):
-    browser.call("Page.addScriptToEvaluateOnNewDocument", source=COUNTER)
-    counts = {name: waves_after(browser, url, way) for name, way in WAYS.items()}
+with open_browser() as browser, ListeningTab(browser) as tab:
+    tab.run_on_each_load(COUNTER)
+    counts = {name: waves_after(tab, way) for name, way in WAYS.items()}
     assert all(0 < count <= MOST_IN_A_BAR for count in counts.values()), counts

@@ -7,8 +7,10 @@ import contextlib
 import time
 from concurrent.futures import ThreadPoolExecutor
 
-from listening import ON_TURN_13, open_browser
-from tabs import Tab
+from browser import open_browser
+from controls import SHELF_TITLES
+from saves import ON_TURN_13
+from tab import Tab
 
 
 @contextlib.contextmanager
@@ -20,16 +22,16 @@ def suspended_on_echos_turn(tab):
         yield
 
 
-def wake_after_a_match_with_a_friend(browser, url, is_in_front):
-    with Tab(browser, url, ON_TURN_13) as sleeper:
+def wake_after_a_match_with_a_friend(browser, is_in_front):
+    with Tab(browser, ON_TURN_13) as sleeper:
         with suspended_on_echos_turn(sleeper):
-            other = Tab(browser, url)
+            other = Tab(browser)
             other.give_up_for_a_friend()
             other.take_turns(10)
             time.sleep(1)
             stored = other.stored()
             if is_in_front:
-                sleeper.driver().send("Page.bringToFront")
+                sleeper.send("Page.bringToFront")
         time.sleep(5)
         with other:
             for tab in [other, sleeper]:
@@ -39,10 +41,10 @@ def wake_after_a_match_with_a_friend(browser, url, is_in_front):
                 tab.expect(".turn, .own h2", ["Turn 11 of 24", "Amber"])
 
 
-def wake_after_the_match_has_ended(browser, url):
-    with Tab(browser, url, ON_TURN_13) as sleeper:
+def wake_after_the_match_has_ended(browser):
+    with Tab(browser, ON_TURN_13) as sleeper:
         with suspended_on_echos_turn(sleeper):
-            other = Tab(browser, url)
+            other = Tab(browser)
             other.take_turns(4)
             other.play_first_card()
             other.expect(".result .score", ["21", "46"])
@@ -53,11 +55,11 @@ def wake_after_the_match_has_ended(browser, url):
                 tab.click("New match")
                 tab.expect(".record", ["0 wins, 1 loss, 0 draws, best 21"])
                 tab.click("My pieces")
-                tab.expect(".shelf h2", ["Piece 1"])
+                tab.expect(SHELF_TITLES, ["Piece 1"])
 
 
-def wake_alone(browser, url):
-    with Tab(browser, url, ON_TURN_13) as sleeper:
+def wake_alone(browser):
+    with Tab(browser, ON_TURN_13) as sleeper:
         with suspended_on_echos_turn(sleeper):
             time.sleep(10)
         sleeper.expect(".turn, .own .score", ["Turn 15 of 24", "15"])
@@ -66,8 +68,8 @@ def wake_alone(browser, url):
 
 
 def run(case, *arguments):
-    with open_browser() as (browser, url):
-        case(browser, url, *arguments)
+    with open_browser() as browser:
+        case(browser, *arguments)
 
 
 # The cases mostly wait, so two run at a time.

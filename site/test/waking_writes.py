@@ -6,9 +6,10 @@ tab. Chromium hands a waking tab its timers and presses before it tells it what 
 """
 import time
 
-from listening import FINISHED, ON_TURN_13, ON_TURN_24, open_browser
-from long_shelf import button
-from tabs import Tab
+from browser import open_browser
+from controls import button
+from saves import FINISHED, ON_TURN_13, ON_TURN_24
+from tab import Tab
 
 # You lead in the match that follows this one.
 AS_SECOND = FINISHED.replace("first", "second")
@@ -19,7 +20,7 @@ def nothing(_):
 
 
 def focus_on(label):
-    return lambda tab: tab.driver().value(f"{button(label)}.focus()")
+    return lambda tab: tab.evaluate(f"{button(label)}.focus()")
 
 
 def ask_to_give_up(tab):
@@ -31,12 +32,11 @@ def ask_to_give_up(tab):
 def type_a_title(tab):
     tab.click("My pieces", "Rename Piece 1")
     tab.wait_for(".renaming input:focus")
-    tab.driver().call("Input.insertText", text="Rain")
+    tab.call("Input.insertText", text="Rain")
 
 
 def open_a_link(tab):
-    tab.driver().value(f"location.hash = 'piece-{ON_TURN_24}1z'")
-    tab.driver().wait_for(f"!!{button('Keep this piece')}", "the link")
+    tab.open_link(ON_TURN_24 + "1z")
     focus_on("Keep this piece")(tab)
 
 
@@ -59,7 +59,7 @@ def keep_the_link_and_rename_it(tab):
     open_a_link(tab)
     tab.click("Keep this piece", "Make your own", "My pieces", "Rename Piece 1")
     tab.wait_for(".renaming input:focus")
-    tab.driver().call("Input.insertText", text="Rain")
+    tab.call("Input.insertText", text="Rain")
     tab.click("Save")
 
 
@@ -78,27 +78,26 @@ CASES = {
 }
 
 
-def undoes_something(browser, url, match, prepare, change, key):
-    with Tab(browser, url, ON_TURN_13) as sleeper:
+def undoes_something(browser, match, prepare, change, key):
+    with Tab(browser, ON_TURN_13) as sleeper:
+        # The case's match may move on by itself, so it's stored only once the process is found.
         sleeper.find_process()
-        sleeper.store_and_reload(match)
+        sleeper.evaluate(f"localStorage.match = JSON.stringify('{match}')")
+        sleeper.reload()
         prepare(sleeper)
         time.sleep(0.3)  # What it has already stored is then on its way to the other tab.
         with sleeper.suspended():
             wakes_at = time.monotonic() + 2.5
-            with Tab(browser, url) as other:
+            with Tab(browser) as other:
                 change(other)
                 time.sleep(max(0.2, wakes_at - time.monotonic()))
                 stored = other.stored()
             if key:
-                sleeper.driver().send("Page.bringToFront")
-                text = "\r" if key == "Enter" else key
-                sleeper.driver().send("Input.dispatchKeyEvent", type="keyDown", key=key, text=text)
-                time.sleep(0.1)
+                sleeper.press_while_suspended(key)
         time.sleep(1)
         return sleeper.stored() != stored
 
 
-with open_browser() as (browser, url):
-    harmful = [name for name, case in CASES.items() if undoes_something(browser, url, *case)]
+with open_browser() as browser:
+    harmful = [name for name, case in CASES.items() if undoes_something(browser, *case)]
     assert not harmful, f"a waking tab undid another's work by {', '.join(harmful)}"
