@@ -1,5 +1,5 @@
 #!/usr/bin/env python3
-"""Suspends a tab of the built page on the computer's turn, and sees what it does when it wakes.
+"""Suspends a tab of the built page just before a move, and sees what it does when it wakes.
 
 Each of Chromium's tabs has its own copy of what's stored, which a page test doesn't simulate.
 """
@@ -67,6 +67,20 @@ def wake_alone(browser):
         assert sleeper.texts(".news")[0].startswith("Echo played low A♭")
 
 
+def wake_alone_to_a_press(browser):
+    with Tab(browser, ON_TURN_13) as sleeper:
+        sleeper.find_process()
+        sleeper.press_keys("4")
+        sleeper.wait_for(".prompt button")
+        with sleeper.suspended():
+            time.sleep(3)
+            sleeper.press_while_suspended("4")
+        time.sleep(2)
+        sleeper.expect(".turn, .score", ["Turn 13 of 24", "21", "19"])
+        assert len(sleeper.texts(".market .face:enabled")) == 3, "expected the draft"
+        assert sleeper.stored()["match"] == f'"{ON_TURN_13}3"'
+
+
 def run(case, *arguments):
     with open_browser() as browser:
         case(browser, *arguments)
@@ -74,7 +88,8 @@ def run(case, *arguments):
 
 # The cases mostly wait, so two run at a time.
 with ThreadPoolExecutor(2) as pool:
-    runs = [pool.submit(run, case) for case in [wake_after_the_match_has_ended, wake_alone]]
+    cases = [wake_after_the_match_has_ended, wake_alone, wake_alone_to_a_press]
+    runs = [pool.submit(run, case) for case in cases]
     runs += [pool.submit(run, wake_after_a_match_with_a_friend, it) for it in [False, True]]
     for finished in runs:
         finished.result()
