@@ -6,27 +6,35 @@ import ./contest { Contest }
 import ./record
 import ./shelf { Entry, Piece, Receipt, Title }
 import ./shelf_text
+import ./waking
 
-live other_tabs = storage.watch(shelf_text.prefix, on.outside_change: hear_other_tab())
+// A tab that has changed the shelf may be storing more, which reaches the others within this time.
+const other_tabs_head_start = 200ms
+
+// Reading stores nothing, so these needn't wait for a waking tab to catch up.
+live other_tabs = storage.watch(shelf_text.prefix, on.outside_change: read_outside_change())
+live wakes = waking.watch(on.wake: read_again())
 
 pub var entries = read_entries()
 pub live pieces = shelf.pieces_in(@entries)
 pub live scores = record.one_for_each_match(shelf.receipts_in(@entries).filter_map(it => it.score))
 
 // Whether the latest change was another tab's.
-pub var is_following = false
+var was_changed_outside = false
 
 pub fn read_again() { @entries = read_entries() }
 
-fn hear_other_tab() {
-  @is_following = true
+fn read_outside_change() {
+  @was_changed_outside = true
   read_again()
 }
 
-task catch_up_on_waking {
-  loop {
-    await Window.wait_for(["visibilitychange", "pageshow"])
-    read_again()
+// Waits until this tab may store something in answer to a change. The tab that made it goes first.
+pub fn wait_for_turn() {
+  if @was_changed_outside {
+    await waking.pause(other_tabs_head_start)
+  } else {
+    await waking.catch_up()
   }
 }
 
@@ -45,7 +53,7 @@ fn store(entry: Entry) -> Bool {
 
   is_stored =
     Storage.set(:local, shelf_text.key_of(entry.receipt), shelf_text.value_of(entry.piece))
-  @is_following = false
+  @was_changed_outside = false
   read_again()
   is_stored
 }

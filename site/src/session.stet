@@ -17,28 +17,28 @@ import ./speaker { Speaker }
 import ./waking
 
 // These pauses give people time to follow the computer, and to look at a chord before it goes.
-const thinking_time = 1200ms
-const listening_time = 2s
+const pause_before_play = 1200ms
+const pause_after_play = 2s
 
 // The tab that's being played in makes the computer's moves, so that they're heard there. Another
 // tab makes them only if they're this late.
-const follower_delay = 1s
-
-// A tab that has changed the shelf may be storing more, which the others hear of within this time.
-const hearing_time = 200ms
+const onlooker_delay = 1s
 
 // The browser keeps one match, and every tab follows it. The slot writes it, and says if that
 // fails. But it then stops following other tabs, so this file does the reading.
 const slot_key = "match"
 live saved = storage.slot(slot_key, "")
-live other_tabs = storage.watch(slot_key, on.outside_change: hear_other_tab())
+live other_tabs = storage.watch(slot_key, on.outside_change: follow_once_caught_up())
+live wakes = waking.watch(on.wake: follow_once_caught_up())
 
 // The stored text that this tab last took up or wrote, and whether it has played on since.
 var last_known = Storage.get(:local, slot_key)
 var is_unsaved = false
 
 pub var contest: Contest? = read_save(@last_known)
-var is_following = false
+
+// Whether the match is being played in another tab.
+var is_onlooker = false
 
 // The first screen can be opened in the middle of a match, which then waits.
 pub var is_at_table = @contest is not none
@@ -142,7 +142,7 @@ pub fn tidy_up() {
 
 pub fn return_to_table() {
   @is_at_table = true
-  @is_following = false
+  @is_onlooker = false
 }
 
 pub fn point_at(card: Card?) { @pointed = card }
@@ -190,8 +190,10 @@ task carry_on {
 
   current = @contest else return
   if current.awaits_person() or current.game.phase() == :over { return }
-  await waking.pause(if current.game.phase() == :playing { thinking_time } else { listening_time })
-  if @is_following { await waking.pause(follower_delay) }
+  await waking.pause(
+    if current.game.phase() == :playing { pause_before_play } else { pause_after_play }
+  )
+  if @is_onlooker { await waking.pause(onlooker_delay) }
   shown = copy @contest else return
   var next = copy shown
   next.carry_on()
@@ -212,7 +214,7 @@ task store_once_there_is_room {
   run while @is_unkept or @is_unsaved
   restart on archive.entries
 
-  if archive.is_following { await waking.pause(hearing_time) } else { await waking.catch_up() }
+  await archive.wait_for_turn()
   if @contest is some(current) { _ = shelve_if_over(current) }
   if @is_unsaved and not @is_unkept and @contest is some(ended) and ended.game.phase() == :over {
     _ = save(ended)
@@ -234,7 +236,7 @@ fn advance_to(shown: Contest?, next: Contest) -> Bool {
   follow_other_tab()
   if @contest != shown or not save(next) { return false }
 
-  @is_following = false
+  @is_onlooker = false
   @has_just_ended = next.game.phase() == :over
   put_down()
   if next.moves.last() is some(:play(_)) {
@@ -262,19 +264,11 @@ fn save(next: Contest) -> Bool {
 
 fn read_save(stored: Text?) -> Contest? { notation.read(try json.try_decode<Text>(try stored)) }
 
-action hear_other_tab() {
+action follow_once_caught_up() {
   skip if running
 
   await waking.catch_up()
   follow_other_tab()
-}
-
-// A tab that's been frozen may not be told what it missed.
-task listen_on_waking {
-  loop {
-    await Window.wait_for(["visibilitychange", "pageshow"])
-    hear_other_tab()
-  }
 }
 
 // Takes up whatever another tab has saved, in place of any moves that this one couldn't save.
@@ -292,7 +286,7 @@ fn follow_other_tab() {
   @last_known = stored
   @contest = read_save(stored) else return
   @is_unsaved = false
-  @is_following = true
+  @is_onlooker = true
   @has_just_ended = false
   put_down()
 }

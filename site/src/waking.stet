@@ -1,6 +1,10 @@
-// Each tab has its own copy of what's stored. When a tab wakes, the browser hands it overdue timers
-// and presses before it brings that copy up to date, and nothing says when that's been done. So a
-// tab that has lost time lets a moment pass before it stores anything.
+// Each tab has its own copy of what's stored, and a sleep can leave it behind in two ways.
+//
+// When a tab wakes, the browser hands it overdue timers and presses before it brings that copy up
+// to date, and nothing says when that's been done. So whatever stores anything waits in `catch_up`.
+//
+// And a tab that's been frozen may never be told what changed. So whatever shows something that's
+// stored reads it again when `watch` says so.
 
 const time_to_catch_up = 400ms
 const pulse = 250ms
@@ -40,4 +44,14 @@ pub fn pause(time: Duration) {
   await sleep(time)
   if Clock.monotonic() - due > pulse { @woke_at = Clock.monotonic() }
   await catch_up()
+}
+
+// The browser doesn't say that a tab was frozen, so this takes any change of visibility for a wake.
+pub helper watch(on.wake) {
+  task report_each_wake {
+    loop {
+      await Window.wait_for(["visibilitychange", "pageshow"])
+      on.wake()
+    }
+  }
 }
