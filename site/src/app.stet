@@ -7,12 +7,14 @@ import ./archive
 import ./board { Board }
 import ./contest { Contest }
 import ./help { Help }
+import ./keeping
 import ./keys
 import ./my_pieces { KeepButton, MyPieces, ShelfButton }
 import ./preferences
 import ./question
 import ./recital { Recital }
 import ./recording
+import ./save_slot
 import ./session
 import ./sharing
 import ./shelf { Piece, Receipt }
@@ -30,7 +32,7 @@ claim never uses synth.schedule except [speaker.sound, recording.render]
 
 // A match that's at stake is only ever added to, unless someone has agreed to give up that very
 // one.
-claim before session.save(next) {
+claim before save_slot.write(next) {
   if session.contest is some(was) and was.is_at_stake() {
     (next.setup == was.setup and next.moves.starts_with(was.moves))
       or question.agrees_to_give_up(was) returned true
@@ -38,7 +40,7 @@ claim before session.save(next) {
 }
 
 // A finished match is replaced only once it's been shelved, or someone has agreed to lose it.
-claim before session.save(next) {
+claim before save_slot.write(next) {
   if session.contest is some(was) and was.game.phase() == :over {
     next == was
       or archive.keep_match(was) returned true
@@ -60,7 +62,7 @@ claim never uses archive.store except [
 claim before Storage.set(_, _, _) { waking.catch_up returned _ }
 
 claim never uses Storage.set except [
-  session.save,
+  save_slot.write,
   archive.store,
   preferences.toggle_hints,
   preferences.toggle_mute,
@@ -92,7 +94,7 @@ view Page() {
 
 view OwnMatch(contest: Contest) {
   <Room key={contest.setup} contest={contest} on.leave={session.leave_table()}>
-    if session.is_unkept {
+    if keeping.safety.lacks_piece {
       <p class="alert warning unkept" role="alert" on.mount={Window.scroll("html", 0, 0)}>
         "This piece couldn’t be kept, since the browser’s storage is full or turned off. To hold on "
         "to it, copy its link."

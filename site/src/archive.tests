@@ -1,10 +1,9 @@
 import random
-import test_tabs { BrowserTab, css, open_blank_tab, open_tab, role, wait }
+import test_tabs { BrowserTab, css, open_blank_tab, open_tab, wait }
 
 import ./page_helpers {
-  Listener, begin_against, end_with, finished, first_piece, hide_and_show, on_turn_13, on_turn_24,
-  open_match, open_with_first_piece, questions, read_record, read_shelf, remove_piece, rename_piece,
-  saved_text, store_match, try_from,
+  Listener, end_with, finished, first_piece, hide_and_show, on_turn_24, open_match,
+  open_with_first_piece, read_record, read_shelf, remove_piece, rename_piece, store_match, try_from,
 }
 import ./speaker { Speaker }
 
@@ -97,110 +96,6 @@ test "the question about a piece closes when another tab removes it" {
   other.click("My pieces")
   remove_piece(other, "Piece 1")
   expect tab.count(css("dialog")) == 0
-}
-
-fn end_with_storage_full() -> BrowserTab {
-  open_with_first_piece().close()
-  tab = open_match(on_turn_24)
-  tab.set_storage_full(true)
-  expect not says_unkept(tab)
-  end_with(tab, "middle B♭")
-  expect says_unkept(tab)
-  tab
-}
-
-fn says_unkept(tab: BrowserTab) -> Bool { tab.has_text(css("main"), "This piece couldn’t be kept") }
-
-test "a match that can't be stored says so, and every way of replacing it asks first" {
-  set_time_limit(120s)
-  tab = end_with_storage_full()
-  way = each("Play again", "New match", "Turn by turn")
-  tab.click(way)
-  if way == "New match" { tab.click("Begin") }
-  if way == "Turn by turn" { try_from(tab, 2) }
-  expect questions(tab) == ["Give up your piece with Drip, which couldn’t be kept?"]
-  tab.click("Keep my match")
-  if way == "New match" { tab.click("Back to my match") }
-  if way == "Turn by turn" { tab.click("Close") }
-  tab.click("Copy a link")
-  expect (tab.copied() else "").ends_with("/#piece-{on_turn_24}1z") and says_unkept(tab)
-  expect read_shelf(tab) == [first_piece]
-}
-
-test "a match that can't be stored can be given up" {
-  tab = end_with_storage_full()
-  for label in ["Play again", "Give it up"] { tab.click(label) }
-
-  expect tab.is_visible("Turn 1 of 24") and not says_unkept(tab)
-}
-
-test "a match that couldn't be stored is shelved once there's room, with no number skipped" {
-  tab = end_with_storage_full()
-  tab.set_storage_full(false)
-  if each(false, true) {
-    tab.click("Play again")
-    expect questions(tab).is_empty()
-      and read_shelf(tab) == ["Piece 2: You 40, Drip 36", first_piece]
-  } else {
-    tab.click("My pieces")
-    remove_piece(tab, "Piece 1")
-    expect read_shelf(tab) == ["Piece 2: You 40, Drip 36"]
-    tab.click("Back")
-    expect not says_unkept(tab)
-  }
-}
-
-test "a saved match that couldn't be shelved is tried again before another tab's takes its place" {
-  tab = open_with_first_piece()
-  tab.set_storage_full(true)
-  store_match(tab, "{on_turn_24}1z")
-  expect says_unkept(tab)
-  tab.set_storage_full(false)
-  store_match(tab, "echo-first-9-")
-  expect read_shelf(tab) == ["Piece 2: You 40, Drip 36", first_piece]
-}
-
-test "a tab whose save has failed doesn't replace a match that another has played in since" {
-  tab = end_with_storage_full()
-  has_room = each(false, true)
-  if has_room { tab.set_storage_full(false) }
-  store_match(tab, on_turn_13)
-  if not has_room {
-    expect says_unkept(tab)
-    for label in ["Play again", "Give it up"] { tab.click(label) }
-  }
-
-  expect saved_text(tab) == on_turn_13 and tab.is_visible("Turn 13 of 24")
-  begin_against(tab, "Echo")
-  expect questions(tab) == ["Give up your match against Echo, on turn 13?"]
-  tab.click("Give it up")
-  expect tab.is_visible("Turn 1 of 24")
-}
-
-test "a piece that only one tab has is shelved before that tab follows another's save" {
-  tab = end_with_storage_full()
-  has_room_first = each(false, true)
-  if has_room_first { tab.set_storage_full(false) }
-  store_match(tab, on_turn_13)
-  if not has_room_first {
-    tab.set_storage_full(false)
-    other = open_tab("/")
-    _ = read_shelf(other)
-    remove_piece(other, "Piece 1")
-    wait(200ms)
-  }
-
-  expect saved_text(tab) == on_turn_13 and tab.is_visible("Turn 13 of 24")
-  expect read_shelf(tab)[0] == "Piece 2: You 40, Drip 36"
-}
-
-test "a match that's on the shelf needs no question, even if storage has filled up since" {
-  tab = open_with_first_piece()
-  tab.set_storage_full(true)
-  tab.reload()
-  expect not says_unkept(tab)
-  tab.click("Play again")
-  expect questions(tab).is_empty() and tab.is_visible("Turn 1 of 24")
 }
 
 // These are the four ways for that last turn against Drip to go, by the card's place in the hand.

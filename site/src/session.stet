@@ -1,18 +1,15 @@
 // The match that's being played, and the card that a player is thinking of.
-import json
-import storage
-
 import ./archive
 import ./cards { Card }
 import ./contest { Contest, Setup }
 import ./game { Move, Seat }
+import ./keeping
 import ./music
-import ./notation
 import ./opponent { Opponent }
 import ./question
+import ./save_slot
 import ./scene { Scene, preview_of, scene_on }
 import ./sharing
-import ./shelf
 import ./speaker { Speaker }
 import ./waking
 
@@ -24,18 +21,7 @@ const pause_after_play = 2s
 // tab makes them only if they're this late.
 const onlooker_delay = 1s
 
-// The browser keeps one match, and every tab follows it. The slot writes it, and says if that
-// fails. But it then stops following other tabs, so this file does the reading.
-const slot_key = "match"
-live saved = storage.slot(slot_key, "")
-live other_tabs = storage.watch(slot_key, on.outside_change: follow_once_caught_up())
-live wakes = waking.watch(on.wake: follow_once_caught_up())
-
-// The stored text that this tab last took up or wrote, and whether it has played on since.
-var last_known = Storage.get(:local, slot_key)
-var is_unsaved = false
-
-pub var contest: Contest? = read_save(@last_known)
+pub var contest: Contest? = save_slot.match_at_opening
 
 // Whether the match is being played in another tab.
 var is_onlooker = false
@@ -50,12 +36,6 @@ pub live is_table_showing = @is_at_table and not @is_at_shelf and not sharing.is
 
 // The piece plays by itself when a match ends, but not when someone comes back to it.
 pub var has_just_ended = false
-
-// This is the latest finished match that the browser refused to shelve.
-var refused: Contest? = none
-
-pub live is_unkept =
-  @refused is some(ended) and @contest == ended and not shelf.has_receipt(archive.entries, ended)
 
 // A first press lifts a card, and a second plays it. Pointing at one only shows what it would do.
 pub var lifted: Card? = none
@@ -77,7 +57,7 @@ pub action start(opponent: Opponent?) {
   skip if running
 
   await waking.catch_up()
-  follow_other_tab()
+  keeping.follow_other_tab()
 
   // Going second is a little easier, so the host does that first, and the players then take it in
   // turns.
@@ -89,29 +69,30 @@ pub action try_again(original: Contest, turn: Size) {
   skip if running
 
   await waking.catch_up()
-  follow_other_tab()
+  keeping.follow_other_tab()
   replace_with(original.second_try(turn, random_id()))
 }
 
 fn random_id() -> u32 { u32(Random.below(1_000_000_000)) }
 
+// A finished match gets one more try at the shelf, and is asked about only if that fails.
 fn replace_with(next: Contest) {
-  shown = copy @contest
-  if shown is some(current) and would_be_lost(current) {
-    ask_first(current, next)
+  current = copy @contest else return begin(none, next)
+  is_safe_to_replace = if current.game.phase() == :over {
+    keeping.shelve(current)
   } else {
-    begin(shown, next)
+    not current.is_at_stake()
   }
-}
 
-fn would_be_lost(contest: Contest) -> Bool { contest.is_at_stake() or not shelve_if_over(contest) }
+  if is_safe_to_replace { begin(current, next) } else { ask_first(current, next) }
+}
 
 action ask_first(current: Contest, next: Contest) {
   skip if running
 
   if not await question.agrees_to_give_up(current) { return }
   await waking.catch_up()
-  @refused = none
+  keeping.give_up_piece()
   begin(copy current, next)
 }
 
@@ -200,42 +181,13 @@ task carry_on {
   _ = advance_to(shown, next)
 }
 
-// This covers a match that was already saved, or that ends in another tab, as well as this tab's.
-task shelve_when_over {
-  restart on @contest
-
-  await waking.catch_up()
-  if @contest is some(current) { _ = shelve_if_over(current) }
-}
-
-// Removing a piece may have made room. A finished match has no next move to save it, so that's done
-// here. It's shelved first, since another tab's save may take its place.
-task store_once_there_is_room {
-  run while @is_unkept or @is_unsaved
-  restart on archive.entries
-
-  await archive.wait_for_turn()
-  if @contest is some(current) { _ = shelve_if_over(current) }
-  if @is_unsaved and not @is_unkept and @contest is some(ended) and ended.game.phase() == :over {
-    _ = save(ended)
-  }
-
-  follow_other_tab()
-}
-
-// Returns false if the match has ended, and the browser can't store it.
-fn shelve_if_over(contest: Contest) -> Bool {
-  if contest.game.phase() != :over or archive.keep_match(contest) { return true }
-  @refused = contest
-  false
-}
-
 // Saves a move or a new match in place of `shown`. A tab that's been asleep may have missed
 // another's save. Then this returns false, and shows that save instead.
 fn advance_to(shown: Contest?, next: Contest) -> Bool {
-  follow_other_tab()
-  if @contest != shown or not save(next) { return false }
+  keeping.follow_other_tab()
+  if @contest != shown or not save_slot.write(next) { return false }
 
+  @contest = next
   @is_onlooker = false
   @has_just_ended = next.game.phase() == :over
   put_down()
@@ -246,46 +198,11 @@ fn advance_to(shown: Contest?, next: Contest) -> Bool {
   true
 }
 
-// Returns false if another tab has saved a match that this one hasn't taken up. If the browser
-// refuses the save, the match goes on in this tab.
-fn save(next: Contest) -> Bool {
-  spec known = old @last_known
-  claim before Storage.set(_, _, _) {
-    any Storage.get(_, key) returned stored { key == slot_key and stored == known }
-  }
-
-  if Storage.get(:local, slot_key) != @last_known { return false }
-  @saved.set(notation.write(next))
-  @last_known = Storage.get(:local, slot_key)
-  @is_unsaved = @saved.has_failed
-  @contest = next
-  true
-}
-
-fn read_save(stored: Text?) -> Contest? { notation.read(try json.try_decode<Text>(try stored)) }
-
-action follow_once_caught_up() {
-  skip if running
-
-  await waking.catch_up()
-  follow_other_tab()
-}
-
-// Takes up whatever another tab has saved, in place of any moves that this one couldn't save.
-fn follow_other_tab() {
-  stored = Storage.get(:local, slot_key)
-  if stored == @last_known { return }
-
-  // This is the last chance for a piece that couldn't be kept. If no other tab has seen it, so that
-  // nobody has been asked, it stays until it's shelved or given up.
-  if @is_unkept and @contest is some(current) {
-    if not shelve_if_over(current) and @is_unsaved { return }
-  }
-
+// Shows the match that another tab has saved. If the save was erased or damaged, `saved` is none,
+// and this tab keeps its own. Either way, a question about the old save closes.
+pub fn give_way_to(saved: Contest?) {
   ask_first.stop()
-  @last_known = stored
-  @contest = read_save(stored) else return
-  @is_unsaved = false
+  @contest = saved else return
   @is_onlooker = true
   @has_just_ended = false
   put_down()
