@@ -10,11 +10,13 @@ import ./help { Help }
 import ./keeping
 import ./keys
 import ./my_pieces { KeepButton, MyPieces, ShelfButton }
+import ./pacing  // Nothing calls it, but its task makes the computer move.
 import ./preferences
 import ./question
 import ./recital { Recital }
 import ./recording
 import ./save_slot
+import ./screen
 import ./session
 import ./sharing
 import ./shelf { Piece, Receipt }
@@ -79,9 +81,9 @@ view Page() {
   >
     if sharing.is_link {
       <LinkedPiece/>
-    } else if session.is_at_shelf {
+    } else if screen.is_at_shelf {
       <Shelf/>
-    } else if session.is_at_table and session.contest is some(contest) {
+    } else if screen.is_at_table and session.contest is some(contest) {
       <OwnMatch contest={contest}/>
     } else {
       <Welcome/>
@@ -93,7 +95,7 @@ view Page() {
 }
 
 view OwnMatch(contest: Contest) {
-  <Room key={contest.setup} contest={contest} on.leave={session.leave_table()}>
+  <Room key={contest.setup} contest={contest} on.leave={screen.leave_table()}>
     if keeping.safety.lacks_piece {
       <p class="alert warning unkept" role="alert" on.mount={Window.scroll("html", 0, 0)}>
         "This piece couldn’t be kept, since the browser’s storage is full or turned off. To hold on "
@@ -133,7 +135,7 @@ view Shelf() {
 view ShelvedPiece(piece: Piece, on.back) {
   contest = piece.transcript.replay() else panic("the shelf offers only a piece that replays")
 
-  <Room contest={contest} on.leave={session.leave_table()}>
+  <Room contest={contest} on.leave={screen.leave_table()}>
     <Recital contest={contest} title={piece.title()} starts_playing={false} is_link={piece.is_link}>
       <button on.click={on.back()}><Icon name={icons.arrow_left}/>"Back to my pieces"</button>
     </Recital>
@@ -142,7 +144,7 @@ view ShelvedPiece(piece: Piece, on.back) {
 
 view LinkedPiece() {
   fn leave() {
-    session.leave_table()
+    screen.leave_table()
     sharing.close_link()
   }
 

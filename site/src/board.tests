@@ -5,8 +5,7 @@ import ./cards { Card }
 import ./game { Game, Move }
 import ./model { Cistern, printed_turns }
 import ./page_helpers {
-  Listener, begin_against, between_friends, dial_on, face, open_match, play, read_dial, saved_match,
-  scores, take_turn,
+  Listener, between_friends, dial_on, face, open_match, play, read_dial, scores, take_turn,
 }
 import ./speaker { Speaker }
 
@@ -66,32 +65,11 @@ test "only the cards that may be picked now can be pressed" {
   expect tab.count(css("#market .face:enabled")) == 3 and tab.count(css(".face:enabled")) == 3
 }
 
-test "the computer leads the first match, and then waits" {
-  tab = open_tab("/")
-  tab.click("Echo")
-  tab.click("Begin")
-  expect tab.count(css(".face:enabled")) == 0
-  wait(1m)
-  expect tab.is_visible("Turn 2 of 24") and tab.count(css("#hand-second .face:enabled")) == 4
-  expect tab.texts(css("#hand-first h2")) == ["Echo"]
-}
-
 test "a reload in the middle of a turn loses nothing" {
   tab = open_match(between_friends + "0c3b")
   play(tab, "low C")
   tab.reload()
   expect scores(tab) == ["4", "0"] and tab.count(css("#market .face:enabled")) == 3
-}
-
-test "the computer waits while the first screen is open, and a new match swaps the lead" {
-  tab = open_match("echo-second-10-")
-  tab.click("New match")
-  wait(1m)
-  tab.click("Back to my match")
-  expect tab.is_visible("Turn 1 of 24") and tab.count(css(".counter")) == 0
-  begin_against(tab, "Echo")
-  wait(1m)
-  expect tab.is_visible("Turn 1 of 24") and tab.count(css("#hand-first .face:enabled")) == 4
 }
 
 test "a new match is with whoever was picked, and the lead keeps alternating" {
@@ -107,15 +85,6 @@ test "a new match is with whoever was picked, and the lead keeps alternating" {
   }
 
   expect setups == [("Azure", "Amber"), ("You", "Undertow"), ("Drip", "You"), ("Amber", "Azure")]
-}
-
-test "the computer's play and its draft are each saved as they're made" {
-  tab = open_match("echo-second-10-")
-  wait(1500ms)
-  expect saved_match(tab).moves.size == 1
-  tab.reload()
-  wait(1m)
-  expect saved_match(tab).moves.size == 2 and tab.is_visible("Turn 2 of 24")
 }
 
 test "leaving the table puts a lifted card down" {

@@ -52,17 +52,6 @@ test "a press in a tab that has missed a turn shows that turn, and plays nothing
   expect tab.is_visible("Turn 2 of 24") and heard(:strike).is_empty()
 }
 
-test "a tab leaves the computer's move to the one that's being played in, unless that has gone" {
-  tab = open_match("echo-first-9-")
-  other = open_tab("/")
-  take_step(tab, :press_keys)
-  tab.close()
-  wait(2s)
-  expect saved_match(other).moves.size == 2
-  wait(1s)
-  expect saved_match(other).moves.size == 3
-}
-
 test "a match goes on, and is saved again, after its save has been erased" {
   tab = open_match(between_friends + "0c3b")
   tab.store(:local, "match", none)

@@ -3,6 +3,7 @@ import widgets/shortcuts { Command }
 
 import ./help
 import ./preferences
+import ./screen
 import ./session
 
 pub type Shortcut = hand(Int) | draft(Int) | put_down | mute | help
@@ -27,8 +28,8 @@ pub fn press(event: KeyEvent) {
   if event.repeat { return }
   shortcut = @listener.press(event, @commands) else return
   match shortcut {
-    :hand(slot) => if session.is_table_showing { session.press_in_hand(slot) }
-    :draft(slot) => if session.is_table_showing { session.choose(:draft(slot)) }
+    :hand(slot) => if screen.is_table_showing { session.press_in_hand(slot) }
+    :draft(slot) => if screen.is_table_showing { session.choose(:draft(slot)) }
     :put_down => session.put_down()
     :mute => preferences.toggle_mute()
     :help => help.open()

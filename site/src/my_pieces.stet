@@ -9,7 +9,7 @@ import ./contest { Contest }
 import ./notation { Transcript }
 import ./question
 import ./roll { Thumbnail }
-import ./session
+import ./screen
 import ./shelf { Piece, Receipt, longest_title }
 import ./waking
 import ./words { with_minus }
@@ -18,7 +18,7 @@ import ./words { with_minus }
 const page_size = 20
 
 pub view ShelfButton() {
-  <button type="button" on.click={session.open_shelf()}>
+  <button type="button" on.click={screen.open_shelf()}>
     <Icon name={icons.library}/>"My pieces"
   </button>
 }
@@ -65,7 +65,7 @@ pub view MyPieces(last_opened: Receipt?, on.open: Receipt) {
 
   <div class="shelf" on.mount={if @last_position is none { Window.scroll("html", 0, 0) }}>
     <header>
-      <button class="ghost" autofocus={@last_position is none} on.click={session.close_shelf()}>
+      <button class="ghost" autofocus={@last_position is none} on.click={screen.close_shelf()}>
         <Icon name={icons.arrow_left}/>"Back"
       </button>
       <h1>"My pieces"</h1>

@@ -1,5 +1,4 @@
 // The match that's being played, and the card that a player is thinking of.
-import ./archive
 import ./cards { Card }
 import ./contest { Contest, Setup }
 import ./game { Move, Seat }
@@ -9,33 +8,20 @@ import ./opponent { Opponent }
 import ./question
 import ./save_slot
 import ./scene { Scene, preview_of, scene_on }
-import ./sharing
+import ./screen
 import ./speaker { Speaker }
 import ./waking
-
-// These pauses give people time to follow the computer, and to look at a chord before it goes.
-const pause_before_play = 1200ms
-const pause_after_play = 2s
-
-// The tab that's being played in makes the computer's moves, so that they're heard there. Another
-// tab makes them only if they're this late.
-const onlooker_delay = 1s
 
 pub var contest: Contest? = save_slot.match_at_opening
 
 // Whether the match is being played in another tab.
-var is_onlooker = false
-
-// The first screen can be opened in the middle of a match, which then waits.
-pub var is_at_table = @contest is not none
-
-// The shelf covers the first screen or the table, and the match waits behind it too.
-pub var is_at_shelf = false
-
-pub live is_table_showing = @is_at_table and not @is_at_shelf and not sharing.is_link
+pub var is_onlooker = false
 
 // The piece plays by itself when a match ends, but not when someone comes back to it.
 pub var has_just_ended = false
+
+// Whether someone is being asked to give the match up.
+pub live is_asking = ask_first.running
 
 // A first press lifts a card, and a second plays it. Pointing at one only shows what it would do.
 pub var lifted: Card? = none
@@ -50,6 +36,53 @@ pub fn current_scene(contest: Contest) -> Scene {
   } else {
     scene_on(game.played, game.turn)
   }
+}
+
+pub fn point_at(card: Card?) { @pointed = card }
+
+pub fn put_down() {
+  @lifted = none
+  @pointed = none
+}
+
+pub fn press_in_hand(slot: Int) {
+  current = @contest else return
+  if not (current.awaits_person() and current.game.allows(:play(slot))) { return }
+  card = current.game.hand(current.game.mover())[slot]
+  if @lifted == card { return choose(:play(slot)) }
+  @lifted = card
+  @pointed = none
+  speaker.sound(music.audition(current.game.played, card))
+}
+
+pub fn play_lifted() {
+  game = @contest?.game else return
+  card = @lifted else return
+  if game.hand(game.mover()).find(card) is some(slot) { choose(:play(slot)) }
+}
+
+pub fn choose(move: Move) {
+  shown = copy @contest else return
+  var next = copy shown
+  if next.choose(move) { make_move(shown, next) }
+}
+
+action make_move(shown: Contest, next: Contest) {
+  skip if running
+
+  await waking.catch_up()
+  if not advance_to(copy shown, next) { return }
+
+  // The card that had the focus has gone, and the draft is what comes next.
+  if next.moves.last() is some(:play(_)) { Window.focus("market") }
+}
+
+// Makes the move that needs no person. pacing.stet says when.
+pub fn carry_on() {
+  shown = copy @contest else return
+  var next = copy shown
+  next.carry_on()
+  _ = advance_to(shown, next)
 }
 
 // A tab that's been asleep catches up first, so that it asks about the match that's saved now.
@@ -97,88 +130,7 @@ action ask_first(current: Contest, next: Contest) {
 }
 
 fn begin(shown: Contest?, next: Contest) {
-  if not advance_to(shown, next) { return }
-  @is_at_table = true
-  close_shelf()
-}
-
-pub fn leave_table() {
-  @is_at_table = false
-  close_shelf()
-}
-
-pub fn open_shelf() {
-  archive.read_again()
-  @is_at_shelf = true
-}
-
-pub fn close_shelf() { @is_at_shelf = false }
-
-// Nothing that was going on in a match or a piece outlasts its screen.
-pub fn tidy_up() {
-  @has_just_ended = false
-  put_down()
-  Speaker.hush()
-}
-
-pub fn return_to_table() {
-  @is_at_table = true
-  @is_onlooker = false
-}
-
-pub fn point_at(card: Card?) { @pointed = card }
-
-pub fn put_down() {
-  @lifted = none
-  @pointed = none
-}
-
-pub fn press_in_hand(slot: Int) {
-  current = @contest else return
-  if not (current.awaits_person() and current.game.allows(:play(slot))) { return }
-  card = current.game.hand(current.game.mover())[slot]
-  if @lifted == card { return choose(:play(slot)) }
-  @lifted = card
-  @pointed = none
-  speaker.sound(music.audition(current.game.played, card))
-}
-
-pub fn play_lifted() {
-  game = @contest?.game else return
-  card = @lifted else return
-  if game.hand(game.mover()).find(card) is some(slot) { choose(:play(slot)) }
-}
-
-pub fn choose(move: Move) {
-  shown = copy @contest else return
-  var next = copy shown
-  if next.choose(move) { make_move(shown, next) }
-}
-
-action make_move(shown: Contest, next: Contest) {
-  skip if running
-
-  await waking.catch_up()
-  if not advance_to(copy shown, next) { return }
-
-  // The card that had the focus has gone, and the draft is what comes next.
-  if next.moves.last() is some(:play(_)) { Window.focus("market") }
-}
-
-task carry_on {
-  run while @is_table_showing and not ask_first.running
-  restart on @contest
-
-  current = @contest else return
-  if current.awaits_person() or current.game.phase() == :over { return }
-  await waking.pause(
-    if current.game.phase() == :playing { pause_before_play } else { pause_after_play }
-  )
-  if @is_onlooker { await waking.pause(onlooker_delay) }
-  shown = copy @contest else return
-  var next = copy shown
-  next.carry_on()
-  _ = advance_to(shown, next)
+  if advance_to(shown, next) { screen.go_to_table() }
 }
 
 // Saves a move or a new match in place of `shown`. A tab that's been asleep may have missed
@@ -206,4 +158,16 @@ pub fn give_way_to(saved: Contest?) {
   @is_onlooker = true
   @has_just_ended = false
   put_down()
+}
+
+pub fn resume() {
+  @is_onlooker = false
+  screen.go_to_table()
+}
+
+// Nothing that was going on in a match or a piece outlasts its screen.
+pub fn tidy_up() {
+  @has_just_ended = false
+  put_down()
+  Speaker.hush()
 }

@@ -73,7 +73,7 @@ view Choices() {
         if @is_unfinished { "Begin a new match" } else { "Begin" }
       </button>
       if session.contest is not none {
-        <button type="button" on.click={session.return_to_table()}>"Back to my match"</button>
+        <button type="button" on.click={session.resume()}>"Back to my match"</button>
       }
       <ShelfButton/>
       <button type="button" class="ghost" on.click={help.open()}>"How to play"</button>
