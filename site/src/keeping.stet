@@ -47,9 +47,13 @@ pub fn give_up_piece() { @refused_piece = none }
 // A finished match has no next move to save it, so that's done here. It's shelved first, since
 // another tab's save may take its place.
 fn store_ending() {
-  ended = copy session.contest else return
-  if ended.game.phase() != :over { return }
-  if shelve(ended) and @safety == :unsaved { _ = save_slot.write(ended) }
+  if finished_match() is some(ended) { _ = shelve(ended) }
+  if @safety == :unsaved and finished_match() is some(ended) { _ = save_slot.write(ended) }
+}
+
+fn finished_match() -> Contest? {
+  current = try session.contest
+  if current.game.phase() == :over { current } else { none }
 }
 
 // This covers a match that was already saved, or that ends in another tab, as well as this tab's.
