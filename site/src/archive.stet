@@ -3,7 +3,7 @@
 import storage
 
 import ./contest { Contest }
-import ./record
+import ./counting
 import ./shelf { Entry, Piece, Receipt, Title }
 import ./shelf_text
 import ./waking
@@ -17,7 +17,7 @@ live wakes = waking.watch(on.wake: read_again())
 
 pub var entries = read_entries()
 pub live pieces = shelf.pieces_in(@entries)
-pub live scores = record.one_for_each_match(shelf.receipts_in(@entries).filter_map(it => it.score))
+pub live scores = counting.scores_in(@entries)
 
 // Whether the latest change was another tab's.
 var was_changed_outside = false

@@ -1,6 +1,7 @@
 import ./cards { Card, full_deck }
 import ./contest { Contest }
 import ./notation
+import ./shelf { Entry }
 
 // Reads a card by its name, such as "low C".
 pub fn card(name: Str) -> Card {
@@ -18,4 +19,14 @@ pub fn plain_save(players: Str, seed: Int) -> Text { "{players}-{seed}-{"0a".rep
 
 pub fn plain_match(players: Str, seed: Int) -> Contest {
   notation.read(plain_save(players, seed)) else panic("it wasn't read")
+}
+
+// What a tab would store as these matches end, if it knew of no others.
+pub fn entries_after(contests: [Contest]) -> List<Entry> {
+  var entries = List<Entry>()
+  for contest in contests {
+    if shelf.entry_for_match(entries, contest) is some(entry) { entries.push(entry) }
+  }
+
+  entries
 }

@@ -115,6 +115,10 @@ pub fn read_shelf(tab: BrowserTab) -> List<Text> {
   })
 }
 
+// The record after that finished match alone, and after winning the match on turn 24.
+pub const one_loss = "Echo: 0 wins, 1 loss, 0 draws, best 35"
+pub const one_win = "Drip: 1 win, 0 losses, 0 draws, best 40"
+
 // Goes to the first screen, and gives each opponent that has a record.
 pub fn read_record(tab: BrowserTab) -> List<Text> {
   for label in ["Back", "New match"] {

@@ -1,8 +1,9 @@
-// The host's wins, losses and draws against each computer opponent.
+// The host's wins, losses and draws against each computer opponent. counting.stet says which scores
+// go into them.
 import ./contest { Contest, Setup }
 import ./opponent { Opponent }
 
-// `setup` says which match it was. Scores that an earlier version of the page stored have none.
+// `setup` says which match it was. A score that's read from an older key has none.
 pub data FinalScore { opponent: Opponent, own: Int, rival: Int, setup: Setup? }
 pub data Record { wins: Int, losses: Int, draws: Int, best: Int }
 
@@ -23,24 +24,6 @@ pub fn final_score(contest: Contest) -> FinalScore? {
     rival: contest.game.score(contest.setup.host.other()),
     setup: contest.setup,
   }
-}
-
-// Two tabs may each have stored an ending of one match at the same instant.
-pub fn one_for_each_match(scores: [FinalScore]) -> List<FinalScore> {
-  claim every score in result { scores.has(score) }
-  claim every score in scores {
-    score.setup is none or result.count(it => it.setup == score.setup) == 1
-  }
-
-  claim result.filter(it => it.setup is none) == scores.filter(it => it.setup is none)
-
-  var counted = List<FinalScore>(), seen = Set<Setup?>()
-  for score in scores {
-    if score.setup is none or not seen.has(score.setup) { counted.push(score) }
-    seen.add(score.setup)
-  }
-
-  counted
 }
 
 pub fn against(opponent: Opponent, scores: [FinalScore]) -> Record? {

@@ -4,7 +4,8 @@ import codec
 import sha256 { sha256 }
 import unicode
 
-import ./contest { Contest, Setup }
+import ./contest { Contest }
+import ./counting
 import ./game { Move }
 import ./notation { Transcript }
 import ./record { FinalScore }
@@ -113,25 +114,6 @@ spec fn are_all_different(pieces: [Piece]) -> Bool {
   }
 }
 
-// The receipts that make the record: one for each ending, even if two tabs stored it at once.
-pub fn receipts_in(entries: [Entry]) -> List<Receipt> {
-  claim every receipt in result {
-    any entry in entries { entry.receipt == receipt }
-  }
-
-  claim every entry in entries {
-    result.count(it => it.fingerprint == entry.receipt.fingerprint) == 1
-  }
-
-  var receipts = List<Receipt>(), seen = Set<Text>()
-  for entry in entries {
-    if not seen.has(entry.receipt.fingerprint) { receipts.push(entry.receipt) }
-    seen.add(entry.receipt.fingerprint)
-  }
-
-  receipts
-}
-
 fn Entry.holds(self, transcript: Transcript) -> Bool {
   @piece is some(piece) and are_one_piece(piece.transcript, transcript)
 }
@@ -145,14 +127,6 @@ pub fn find_piece(entries: [Entry], transcript: Transcript) -> Piece? {
 pub fn has_receipt(entries: [Entry], contest: Contest) -> Bool {
   wanted = fingerprint(Transcript.of(contest), false)
   entries.any(entry => entry.receipt.fingerprint == wanted)
-}
-
-// An older score doesn't say which match it's from, but its piece does.
-fn is_counted(entries: [Entry], setup: Setup) -> Bool {
-  entries.any(
-    entry => entry.receipt.score is some(score)
-      and (score.setup == setup or entry.piece?.transcript.setup == setup)
-  )
 }
 
 // The entry to add for a match that has ended. It's none if the match has had one.
@@ -184,7 +158,11 @@ pub fn entry_for_match(entries: [Entry], contest: Contest) -> Entry? {
   receipt = Receipt {
     number: first?.receipt.number else next_number(entries),
     fingerprint: fingerprint(transcript, false),
-    score: if is_counted(entries, contest.setup) { none } else { record.final_score(contest) },
+    score: if counting.is_counted(entries, contest.setup) {
+      none
+    } else {
+      record.final_score(contest)
+    },
   }
 
   if first is not none { return Entry { receipt, piece: none } }

@@ -1,13 +1,4 @@
-import ./helpers { plain_match }
-
-fn entries_after(contests: [Contest]) -> List<Entry> {
-  var entries = List<Entry>()
-  for contest in contests {
-    if entry_for_match(entries, contest) is some(entry) { entries.push(entry) }
-  }
-
-  entries
-}
+import ./helpers { entries_after, plain_match }
 
 fn listing(entries: [Entry]) -> List<Text> {
   pieces_in(entries).map(piece => "{piece.title()}: {piece.transcript.setup.seed}")
@@ -45,10 +36,4 @@ test "removing a piece that two tabs stored at once removes both, and no other" 
   removed = one[0].piece else panic("it wasn't shelved")
   expect entries_for_removal(entries, removed)
     == [0, 2].map(at => Entry { receipt: entries[at].receipt, piece: none })
-}
-
-test "a match that two tabs stored at once counts once" {
-  twice = plain_match("echo-first", 7)
-  entries = entries_after([twice]) + entries_after([plain_match("echo-first", 8), twice])
-  expect receipts_in(entries) == [entries[0].receipt, entries[1].receipt]
 }

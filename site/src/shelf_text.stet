@@ -1,5 +1,15 @@
 // An entry as the browser keeps it: its receipt is the key, and its piece is the value. So removing
 // a piece needs no room, and damage to one leaves its receipt whole.
+//
+// A key has one of three forms:
+//
+//     plain    piece/NUMBER/FINGERPRINT
+//     scored   piece/NUMBER/FINGERPRINT/OPPONENT/OWN/RIVAL/HOST/SEED
+//     older    piece/NUMBER/FINGERPRINT/OPPONENT/OWN/RIVAL
+//
+// A plain key adds nothing to the record. A scored one has the two final scores, and then the
+// host's seat and the deal, which name the match. No new entry gets an older key, but people's
+// shelves have them, and one is written again when its piece is renamed or removed.
 import json { Json }
 
 import ./contest { Setup }
@@ -15,11 +25,11 @@ data Stored { played: Text, is_link: Bool, title: Title }
 Stored is Json { is_saved = true }
 
 pub fn key_of(receipt: Receipt) -> Text {
-  key = "{prefix}{receipt.number}/{receipt.fingerprint}"
-  score = receipt.score else return key
-  scored = "{key}/{score.opponent.name}/{score.own}/{score.rival}"
-  setup = score.setup else return scored
-  "{scored}/{setup.host.name}/{setup.seed}"
+  plain = "{prefix}{receipt.number}/{receipt.fingerprint}"
+  score = receipt.score else return plain
+  older = "{plain}/{score.opponent.name}/{score.own}/{score.rival}"
+  setup = score.setup else return older
+  "{older}/{setup.host.name}/{setup.seed}"
 }
 
 pub fn value_of(piece: Piece?) -> Text {
