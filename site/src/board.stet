@@ -22,7 +22,7 @@ pub view Board(contest: Contest) {
     <div class="own"><Hand contest={contest} seat={contest.setup.host}/></div>
     <div class="prompt"><Prompt contest={contest}/></div>
     <div class="strip"><Roll game={contest.game} now={contest.game.turn}/></div>
-    <aside class="key seat-{seat_on(@scene.turn).name}">
+    <aside class="legend seat-{seat_on(@scene.turn).name}">
       <Shapes current={@scene.splash?.outcome.chord?.shape}/>
     </aside>
   </div>

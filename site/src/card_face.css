@@ -36,13 +36,23 @@
 .turns b { font-size: 1.05rem }
 .register { font: italic 0.78rem/1 var(--font-heading) }
 
-/* The pitch is drawn to this scale, so it has a least size. */
-svg { width: 100%; min-width: 32px; height: 100%; min-height: 32px }
+/* A pitch has to show in type of 14 pixels or more. It's drawn on a dial of 72 units, and shrinks
+   with it. At the least, that's 32 units on a dial of 32 pixels, and 32 × 32 / 72 is just over 14.
+   A wide window's cards have room for a larger dial, and so need fewer units. */
+svg {
+  --least-dial-size: 32px;
+  --small-card-pitch-units: 32px;
+  --large-card-pitch-units: 27px;
+  width: 100%;
+  min-width: var(--least-dial-size);
+  height: 100%;
+  min-height: var(--least-dial-size);
+}
 circle { fill: currentColor; opacity: 0.45 }
 circle.own { opacity: 1 }
 text {
   fill: currentColor;
-  font: 600 27px var(--font-heading);
+  font: 600 var(--large-card-pitch-units) var(--font-heading);
   text-anchor: middle;
   dominant-baseline: central;
 }
@@ -65,9 +75,11 @@ text {
 
 @keyframes deal { from { opacity: 0; transform: translateY(-0.8rem) rotateY(70deg) } }
 
-/* These cards are small, so the pitch takes more of its dial, and a hint stands on the top edge. */
+/* Each block below is for smaller cards than the one before, and adds to it. */
+
+/* On a small card, the pitch takes more of its dial, and a hint stands on the top edge. */
 @media (max-width: 1150px) {
-  text { font-size: 32px }
+  text { font-size: var(--small-card-pitch-units) }
   .hint {
     inset: auto -0.2rem calc(100% - 0.15rem) auto;
     padding: 0 0.35rem;
@@ -76,24 +88,24 @@ text {
   }
 }
 
-@media (max-width: 760px) {
+/* A phone, held either way, has no room to name the octave. */
+@media (max-width: 760px), (orientation: landscape) and (max-width: 1000px) and (max-height: 480px) {
   .register { display: none }
   .turns b { font-size: 0.9rem }
 }
 
+/* A sideways phone has little height, for padding or for lifting a card. */
 @media (orientation: landscape) and (max-width: 1000px) and (max-height: 480px) {
   .face { padding: 0.2rem 0.2rem 0 }
   .face:enabled[aria-pressed="true"] { translate: 0 -0.2rem }
-  .register { display: none }
-  .turns b { font-size: 0.9rem }
-}
 
-/* A card that's too low for its pitch to go under its turns has them side by side. */
-@media (orientation: landscape) and (max-width: 1000px) and (max-height: 320px) {
-  .face {
-    grid-template: minmax(0, 1fr) / auto minmax(0, 1fr);
-    align-items: center;
-    padding-inline: 0.1rem;
+  /* A card that's too low for its pitch to go under its turns has them side by side. */
+  @media (max-height: 320px) {
+    .face {
+      grid-template: minmax(0, 1fr) / auto minmax(0, 1fr);
+      align-items: center;
+      padding-inline: 0.1rem;
+    }
+    .turns b { display: block }
   }
-  .turns b { display: block }
 }

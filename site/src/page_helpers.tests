@@ -162,7 +162,7 @@ pub fn scores(tab: BrowserTab) -> List<Text> {
 pub fn read_dial(tab: BrowserTab) -> List<Text> { tab.texts(css(".place.lit, .counter")) }
 
 // What's shown between "Lower" and "Higher".
-pub fn read_key(tab: BrowserTab) -> Text { tab.texts(css(".key output")).join(" ") }
+pub fn read_key(tab: BrowserTab) -> Text { tab.texts(css(".key-buttons output")).join(" ") }
 
 // Presses "Higher" this many times, or "Lower" if it's negative.
 pub fn move_piece(tab: BrowserTab, steps: Int) {

@@ -32,14 +32,14 @@ dd { margin: 0 }
 .transport { display: flex; align-items: center; gap: 1rem }
 .transport button { flex: none; min-width: 10rem; min-height: 2.75rem }
 .transport input { flex: 1; min-width: 0 }
-.key {
+.key-buttons {
   display: grid;
   grid-template-columns: 1fr 6.5rem 1fr;
   align-items: center;
   margin-top: 0.6rem;
 }
-.key button { min-height: 2.5rem; scroll-margin: 0.5rem; touch-action: manipulation }
-.key output {
+.key-buttons button { min-height: 2.5rem; scroll-margin: 0.5rem; touch-action: manipulation }
+.key-buttons output {
   font: 1.15rem var(--font-heading);
   font-variant-numeric: lining-nums;
   text-align: center;

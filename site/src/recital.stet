@@ -31,13 +31,14 @@ pub view Recital(
   var position: Size? = none
   live bar = @position else narration.best_turn(contest.game)
   live bar_count = music.bar_count(contest.game.played)
+  live is_dragging = wait_for_release.running
 
   task perform {
     run while @is_playing
     restart on @restart_count
 
     // A drag is silent, and the piece goes on from wherever it ends.
-    await until not hold_slider.running
+    await until not @is_dragging
     for next in (@position else 0)..@bar_count {
       @position = next
       speaker.sound(music.shifted_bar(contest.game.played, next, @shift))
@@ -48,8 +49,9 @@ pub view Recital(
     @is_playing = false
   }
 
-  // A menu that opens over the slider takes the pointer's release with it.
-  action hold_slider() {
+  // This does nothing but last as long as a drag, which may end anywhere in the window. A menu that
+  // opens over the slider takes the pointer's release with it.
+  action wait_for_release() {
     skip if running
 
     await Window.wait_for(["pointerup", "pointercancel", "contextmenu"])
@@ -97,7 +99,7 @@ pub view Recital(
           min="0"
           max={@bar_count - 1}
           value={@position else 0}
-          on.pointerdown={hold_slider()}
+          on.pointerdown={wait_for_release()}
           on.input={seek(value)}
         />
       </div>
@@ -118,7 +120,7 @@ view KeyButtons(shift: Shift, on.change: Shift) {
   live lower = Shift.of(shift - 1)
   live higher = Shift.of(shift + 1)
 
-  <div class="key" role="group" aria-label="Key">
+  <div class="key-buttons" role="group" aria-label="Key">
     <button disabled={@lower is none} on.click={on.change(@lower else return)}>
       <Icon name={icons.arrow_down}/>"Lower"
     </button>

@@ -405,8 +405,9 @@ test "a link and a shelved piece can be moved by touch, on a phone held either w
 
   // The whole dial is on the screen with the buttons, which stay put under a finger.
   screen = BoundingBox { x: 0.0, y: 0.0, width: F64(width), height: F64(height) }
-  parts = tab.bounding_boxes(css(".dial, .key button"))
+  parts = tab.bounding_boxes(css(".dial, .key-buttons button"))
   expect parts.all(part => is_inside(part, screen))
   tab.tap("Lower")
-  expect read_key(tab) == "As played" and tab.bounding_boxes(css(".dial, .key button")) == parts
+  expect read_key(tab) == "As played"
+    and tab.bounding_boxes(css(".dial, .key-buttons button")) == parts
 }

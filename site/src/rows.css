@@ -34,13 +34,13 @@ h2 { margin: 0; color: var(--seat); font-size: 1.1rem }
   .score { font-size: 1.8rem }
 }
 
-/* The room above each row is for its hints. */
+/* The room above each row is for its hints. board.css sets it, with the cards' height. */
 @media (orientation: landscape) and (max-width: 1000px) and (max-height: 480px) {
   .cards {
     grid-template-columns: minmax(4.2rem, 1fr) repeat(4, minmax(0, 1fr));
     gap: 0.35rem;
     min-height: 0;
-    padding: 0.85rem 0.35rem 0.25rem 0.15rem;
+    padding: var(--room-above-cards) 0.35rem var(--room-below-cards) 0.15rem;
   }
   h2 { font-size: 0.9rem }
   .score { font-size: 1.8rem }

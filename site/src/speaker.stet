@@ -5,6 +5,18 @@ import ./music { Tone }
 import ./preferences
 import ./synth
 
+// A tone is scheduled this far ahead, so that its start isn't already past.
+const lead_seconds = 0.03
+
+// A fade takes the volume down to about a third in each of these times.
+const hush_fade_seconds = 0.06
+const silence_fade_seconds = 0.025
+
+// What has faded is unplugged after this long, when even a hush is down to about a thousandth. It
+// has to be under half a second. By then a silence must be complete, and a bar that was cut short
+// must cost the browser no more work.
+const time_to_unplug = 400ms
+
 pub port Speaker {
   // A browser allows sound only after a press, so the page calls this on each one. Until then
   // tones are dropped, since otherwise they'd wait and all sound at once.
@@ -99,7 +111,7 @@ fn play_on_rig(tones: [Tone]) {
 
   drop_waiting_tones()
   current = @rig else return
-  origin = current.context.current_time + 0.03
+  origin = current.context.current_time + lead_seconds
   for tone in tones { synth.schedule(current.context, current.fader, tone, origin) }
 }
 
@@ -114,25 +126,25 @@ fn drop_waiting_tones() {
 
 fn hush_rig() {
   if edit @rig is some(rig) {
-    fade_and_unplug(rig.context, rig.fader, 0.06)
+    fade_and_unplug(rig.context, rig.fader, hush_fade_seconds)
     rig.fader = fader_into(rig.context, rig.room)
   }
 }
 
 fn silence_rig() {
   current = @rig else return
-  fade_and_unplug(current.context, current.outlet, 0.025)
+  fade_and_unplug(current.context, current.outlet, silence_fade_seconds)
   @rig = build_rig(current.context, current.impulse, current.output)
 }
 
 // The browser works on every tone that leads to the output, however far it's been turned down.
-action fade_and_unplug(context: AudioContext, fader: GainNode, time_constant: F64) {
+action fade_and_unplug(context: AudioContext, fader: GainNode, fade_seconds: F64) {
   overlap if running
 
   // While the clock stands still, a fade would wait, and be heard when the sound resumes.
   if context.state == :running {
-    fader.gain.set_target_at_time(0, context.current_time, time_constant)
-    await sleep(400ms)
+    fader.gain.set_target_at_time(0, context.current_time, fade_seconds)
+    await sleep(time_to_unplug)
   }
 
   fader.disconnect()

@@ -4,9 +4,9 @@ import json
 SOUND = "[aria-label=Sound]"
 PLAY_OR_PAUSE = ".transport button"
 POSITION = "[aria-label=Position]"
-LOWER = ".key button:first-of-type"
-HIGHER = ".key button:last-of-type"
-SHOWN_KEY = ".key output"
+LOWER = ".key-buttons button:first-of-type"
+HIGHER = ".key-buttons button:last-of-type"
+SHOWN_KEY = ".key-buttons output"
 SAVE_AS_AUDIO = ".next > button:last-of-type"
 STRIP = ".roll"
 SHELF_TITLES = ".shelf h2"
