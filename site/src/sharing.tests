@@ -54,3 +54,14 @@ test "a link that's been cut short or added to says so" {
   tab.click("Make your own")
   expect tab.is_visible("Begin")
 }
+
+test "the README's example shows and plays what it says" {
+  tab = open_tab("/#piece-echo-first-10-1a0a0b2c3c0a3a0a1b0b1b2a3c1a3a3b3c0c3a3a0a2a0z1z")
+  expect tab.texts(css(".result h2, .result dt, .score"))
+    == ["Azure wins by 14", "Amber", "35", "Azure", "49"]
+  expect tab.texts(css(".dial .caption text")) == ["Velvet +7", "F♯ minor seventh"]
+  tab.click("Hear the piece")
+  wait(3 * 2400ms + 100ms)
+  expect heard(:strike) == [0, 24, 5, 21] and tab.texts(css(".place.lit")) == ["C", "F", "A"]
+  expect tab.texts(css(".dial .caption text")) == ["Bright +4", "F major"]
+}
